@@ -1,0 +1,16 @@
+# Notes
+
+## Open questions about the spec
+- **What is a candidate's cost?** The spec doesn't say. It's taken to be the total travel time of all trucks, with the drive back to the depot and without waits.
+- **Does a candidate count if it arrives while its solver is being stopped?** It's taken to, since the spec has every candidate checked, and many solvers print their best when they're told to stop. So a winner's time can be a little past the deadline.
+- **Is the deadline a time of day?** It's taken to be a length of time, counted from when the solvers are started.
+- **Are there unloading times, depot hours or second trips?** The spec names none, so there are none. Each truck leaves once, at time 0, and may come back at any time. Unloading time can be added to a customer's row of the matrix.
+
+## Rules that must always hold
+1. Every customer is visited exactly once.
+2. Every customer is served inside their time window, at a time that the truck can really make.
+3. No truck ever carries more than its capacity.
+4. A candidate that fails verification never replaces the kept answer.
+5. The kept answer never costs more than any earlier verified candidate.
+6. Every solver has been stopped and has exited before the final answer is written.
+7. A solver that crashes, hangs or prints nonsense doesn't cost me the others' answers, or hold up the deadline.
