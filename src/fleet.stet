@@ -1,0 +1,31 @@
+// The fleet instance: the trucks, the customers and the travel times between them.
+import json { Json }
+
+// Times and loads are in whatever units the planner uses. A time counts from when the trucks leave.
+pub type Time = u32
+pub type Load = u32
+
+pub data Truck { capacity: Load }
+
+pub data Customer { demand: Load, earliest: Time, latest: Time }
+  where earliest <= latest, "has a window that closes before it opens"
+
+// Places are numbered as the matrix's rows are: the depot, and then the customers from 1.
+pub const depot = 0
+
+pub data Instance { trucks: List<Truck>, customers: List<Customer>, travel: List<List<Time>> }
+  where travel.size == customers.size + 1 and travel.all(row => row.size == travel.size),
+    "travel needs a row and a column for the depot and for each customer"
+
+Instance is Json
+
+// An unknown field is refused, since it may be a constraint that the verifier wouldn't check.
+pub fn parse(source: [u8]) -> Instance { json.decode_strict<Instance>(source) }
+
+pub fn Instance.has_customer(self, number: Int) -> Bool { 1 <= number <= @customers.size }
+
+pub fn Instance.customer(self, number: Int) -> Customer {
+  require @has_customer(number)
+
+  @customers[number - 1]
+}

@@ -1,0 +1,40 @@
+import ./samples { town_json }
+
+fn error_after(part: Str, replacement: Str) -> Text {
+  _ = parse(town_json.replace(part, replacement)) catch e { return "{e}" }
+  "no error"
+}
+
+test "an instance is read" {
+  instance = parse(town_json)
+  expect instance.trucks == [Truck { capacity: 10 }, Truck { capacity: 6 }]
+  expect instance.customer(2) == Customer { demand: 6, earliest: 25, latest: 40 }
+  expect instance.travel[3][depot] == 31
+}
+
+test "a day with no customers is an instance" {
+  expect parse(`{"trucks": [], "customers": [], "travel": [[0]]}`) succeeds
+}
+
+test "a number has to be whole and in range" {
+  expect error_after(`"demand": 4`, each(`"demand": -4`, `"demand": 4294967296`))
+    == `"customers[0].demand": must be 0 to 4294967295`
+  expect error_after(`"demand": 4`, `"demand": 4.5`)
+    == `"customers[0].demand": must be a whole number`
+}
+
+test "a missing or unknown field is refused" {
+  expect error_after(`"demand": 4,`, "") == `"customers[0].demand": is needed`
+  expect error_after(`"demand": 4`, `"demand": 4, "service": 5`).ends_with("isn't allowed here")
+}
+
+test "a window may be one moment, but not backward" {
+  expect error_after(`"latest": 40`, `"latest": 25`) == "no error"
+  expect error_after(`"latest": 40`, `"latest": 24`)
+    == `"customers[1]": has a window that closes before it opens`
+}
+
+test "the matrix has to cover every place" {
+  expect error_after("[11, 0, 5, 25], ", each("[11, 0, 5], ", ""))
+    == "travel needs a row and a column for the depot and for each customer"
+}

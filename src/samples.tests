@@ -1,0 +1,19 @@
+// An instance that's small enough to check by hand, for all the tests to share.
+import ./fleet { Instance }
+
+// The matrix isn't symmetric, and the trucks differ, so that mixing up either is noticed.
+pub const town_json = """
+  \{
+    "trucks": [\{"capacity": 10}, \{"capacity": 6}],
+    "customers": [
+      \{"demand": 4, "earliest": 0, "latest": 30},
+      \{"demand": 6, "earliest": 25, "latest": 40},
+      \{"demand": 3, "earliest": 0, "latest": 45}
+    ],
+    "travel": [[0, 10, 20, 30], [11, 0, 5, 25], [21, 6, 0, 20], [31, 26, 12, 0]]
+  }
+  """
+
+pub fn town() -> Instance {
+  fleet.parse(town_json) catch e { panic("the sample is invalid: {e}") }
+}
