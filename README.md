@@ -1,3 +1,3 @@
 # Truck route solver portfolio
 
-Races several route solvers on one fleet instance. So far, it only reads the instance.
+Races several route solvers on one fleet instance, and prints the best verified routes.

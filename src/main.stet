@@ -1,12 +1,27 @@
-// portfolio INSTANCE
+// portfolio INSTANCE SOLVER... --deadline DURATION
+//
+// Races the solvers on the instance, and prints the best verified routes.
 import cli
 import io
+import ./answer
 import ./fleet
+import ./race
 
-// Reads a fleet instance.
-data Options { instance: cli.File }
+// Races route solvers on a fleet instance, and prints the best verified routes.
+data Options {
+  instance: cli.File,  // the trucks, customers and travel times, as JSON
+  solvers: Programs,   // programs that read the instance and print candidates
+  deadline: Deadline,  // how long the solvers may run, such as 90s or 2h
+}
 
-Options is cli.Cli { instance as "INSTANCE" }
+type Programs = List<cli.Setting> where it.size > 0
+type Deadline = Duration where it > 0s, "has to be longer than 0s"
+
+Options is cli.Cli {
+  instance as "INSTANCE"
+  solvers as "SOLVER"
+  deadline as "-d --deadline DURATION"
+}
 
 fn main() -> u8 {
   options = cli.read<Options>("portfolio") catch e { return cli.report(e) }
@@ -15,6 +30,11 @@ fn main() -> u8 {
     return io.report(2, "portfolio: {options.instance}: {e}")
   }
 
-  Console.print("{instance.customers.size} customers")
+  outcome = race.run(instance, source, options.solvers, options.deadline)
+  winner = outcome.winner else return io.report(1, "portfolio: no solver found feasible routes")
+  io.write_stdout(answer.text(winner)) catch e {
+    return io.report(3, "portfolio: the answer was lost: {e}")
+  }
+
   0
 }

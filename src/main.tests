@@ -1,24 +1,127 @@
-// These tests run the real main on a simulated machine.
+// These tests run the real main with fake solvers, on a simulated machine and clock. The scripts in
+// test/ use real processes.
+import exec { Exec, Script, ScriptStep }
+import json
+import sim
+import system { Stdout }
 import server/scenarios { CommandResult, run_command }
 import ./samples { town_json }
+
+const costs_97 = `{"routes": [[1, 2], [3]]}`
+const costs_92 = `{"routes": [[2, 3], [1]]}`
+const overloaded = `{"routes": [[1, 2, 3]]}`
+
+with scenarios
 
 fn with_tool(scene: fn()) {
   scenarios.run(main, autostart: false, files: [("town.json", town_json), ("bad.json", "[")], scene)
 }
 
-test "an instance is read" with scenarios {
+// Adds a solver that reads the instance and then takes these steps.
+fn add_solver(name: Str, steps: List<ScriptStep>, code: Int = 0, ignores_signals: Bool = false) {
+  Exec.register(name, Script { steps: [:read_to_end] + steps, code, ignores_signals })
+}
+
+fn prints(line: Str) -> ScriptStep { :stdout("{line}\n") }
+
+// Returns who won, at what cost and in which second.
+fn verdict(result: CommandResult) -> Text {
+  written = json.parse(result.stdout)
+  seconds = written.at("found_after_ms").int() / 1000
+  "{written.at("solver").text()} {written.at("cost").int()} at {seconds}s"
+}
+
+test "the answer has the routes, the solver and the time" {
+  sim.set_max_delay(0ms)  // This test compares the time exactly.
   with_tool(() => {
-    expect run_command("town.json") == CommandResult { stdout: "3 customers\n" }
+    add_solver("only", [:sleep(2s), prints(costs_97)])
+    result = run_command("town.json only --deadline 1m")
+    expect result.exit_code == 0
+    expect result.stdout
+      == `{"solver":"only","found_after_ms":2000,"cost":97,"trucks":[`
+        + `{"load":10,"stops":[{"customer":1,"arrival":10},{"customer":2,"arrival":25}]},`
+        + `{"load":3,"stops":[{"customer":3,"arrival":30}]}]}`
+        + "\n"
   })
 }
 
-test "a missing or damaged instance is refused" with scenarios {
+test "solvers run at once on the same instance, and the cheapest verified one wins" {
   with_tool(() => {
-    expect run_command("x")
+    add_solver("quick", [:sleep(1s), prints(costs_97), :sleep(50s), prints(costs_92)])
+    add_solver("good", [:sleep(40s), prints(costs_92), :sleep(5s), prints(costs_97)])
+    add_solver("cheat", [:sleep(55s), prints(overloaded)])
+    expect verdict(run_command("town.json quick good cheat --deadline 1m")) == "good 92 at 40s"
+    for child in 0..3 { expect Exec.stdin_of(child) == town_json }
+  })
+}
+
+test "the race ends early once every solver has finished" {
+  with_tool(() => {
+    add_solver("quick", [:sleep(3s), prints(costs_97)])
+    started = Clock.monotonic()
+    expect verdict(run_command("town.json quick --deadline 1h")) == "quick 97 at 3s"
+    expect Clock.monotonic() - started < 4s
+  })
+}
+
+test "every solver is stopped at the deadline, and exits before the answer" {
+  with_tool(() => {
+    add_solver("done", [])
+    add_solver("slow", [prints(costs_97), :sleep(61s), prints(costs_92)])
+    add_solver("stubborn", [:sleep(24h)], ignores_signals: true)
+    started = Clock.monotonic()
+    expect verdict(run_command("town.json done slow stubborn --deadline 1m")) == "slow 97 at 0s"
+    expect 61s <= Clock.monotonic() - started < 62s
+
+    // The three end in different ways: by itself, by SIGTERM and by SIGKILL.
+    expect Stdout.write_unbuffered.calls.size == 1
+    expect before Stdout.write_unbuffered(_, _) {
+      Exec.wait returned :exited(0)
+        and Exec.wait returned :killed(15)
+        and Exec.wait returned :killed(9)
+    }
+  })
+}
+
+test "a candidate that's printed while its solver is being stopped counts" {
+  with_tool(() => {
+    add_solver("last", [:sleep(60500ms), :stdout(costs_92), :sleep(1h)], ignores_signals: true)
+    expect verdict(run_command("town.json last --deadline 1m")) == "last 92 at 61s"
+  })
+}
+
+test "solvers that fail don't spoil the race" {
+  with_tool(() => {
+    Exec.only_scripts = true
+    add_solver("crash", [prints(costs_92), :stdout(`{"rou`)], code: 139)
+    add_solver("fine", [:sleep(9s), prints(costs_97)])
+    Exec.register("deaf", Script { steps: [:sleep(1h)] })
+    result = run_command("town.json missing crash deaf fine --deadline 1m")
+    expect result.exit_code == 0 and verdict(result) == "crash 92 at 0s"
+  })
+}
+
+test "with no feasible candidate, there's no answer" {
+  with_tool(() => {
+    add_solver("cheat", [prints(overloaded)])
+    expect run_command("town.json cheat --deadline 1m")
+      == CommandResult { exit_code: 1, stderr: "portfolio: no solver found feasible routes\n" }
+  })
+}
+
+test "a bad instance or command line starts no solver" {
+  with_tool(() => {
+    expect run_command("x a -d 1m")
       == CommandResult { exit_code: 2, stderr: "portfolio: \"x\": no such file or folder\n" }
-    expect run_command("bad.json") == CommandResult {
+    expect run_command("bad.json a -d 1m") == CommandResult {
       exit_code: 2,
       stderr: "portfolio: bad.json: must be JSON, but ends too soon\n",
     }
+
+    for arguments in ["town.json a", "town.json -d 1m", "town.json a -d 0s"] {
+      expect run_command(arguments).exit_code == 2
+    }
+
+    expect Exec.spawn never called
   })
 }

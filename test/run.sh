@@ -18,11 +18,36 @@ expect_text() {
   grep -qF -- "$2" "$1" || { echo "expected '$2' in $1, but got: $(cat "$1")"; exit 1; }
 }
 
-echo '{"trucks": [], "customers": [], "travel": [[0]]}' > empty.json
-expect_exit 0 "$PROGRAM" empty.json
-expect_text out '0 customers'
+cat > town.json <<'END'
+{
+  "trucks": [{"capacity": 10}, {"capacity": 6}],
+  "customers": [
+    {"demand": 4, "earliest": 0, "latest": 30},
+    {"demand": 6, "earliest": 25, "latest": 40},
+    {"demand": 3, "earliest": 0, "latest": 45}
+  ],
+  "travel": [[0, 10, 20, 30], [11, 0, 5, 25], [21, 6, 0, 20], [31, 26, 12, 0]]
+}
+END
+export COSTS_97='{"routes": [[1, 2], [3]]}' COSTS_92='{"routes": [[2, 3], [1]]}'
 
-expect_exit 2 "$PROGRAM" missing
+# Makes a solver of this name from a line of shell.
+solver() {
+  printf '#!/bin/sh\n%s\n' "$2" > "$1"
+  chmod +x "$1"
+}
+
+# A solver gets the instance on its standard input.
+solver reader 'cmp - town.json && echo "$COSTS_97"'
+expect_exit 0 "$PROGRAM" town.json ./reader --deadline 1h
+expect_text out '"solver":"./reader"'
+expect_text out '"cost":97'
+
+solver cheat 'echo "{\"routes\": [[1, 2, 3]]}"'
+expect_exit 1 "$PROGRAM" town.json ./cheat ./missing --deadline 1h
+[ ! -s out ]
+
+expect_exit 2 "$PROGRAM" missing ./reader --deadline 1h
 expect_text err 'no such file or folder'
 
 expect_exit 0 "$PROGRAM" --help

@@ -1,0 +1,103 @@
+// Runs the solvers side by side, from one loop that owns them and the leaderboard.
+import children { Children }
+import cli
+import exec
+import tasks
+import ./fleet { Instance }
+import ./leaderboard { Leaderboard, Origin, Winner }
+import ./solver_output { SolverOutput, Tally }
+
+// How long a solver has to print its last candidate and exit, between SIGTERM and SIGKILL.
+const grace = 1s
+
+pub data SolverReport { name: Text, tally: Tally, ending: exec.RunResult }
+
+pub data Outcome { winner: Winner?, solvers: List<SolverReport> }
+
+type Solver { name: Text, output: SolverOutput, ending: exec.RunResult? = none }
+
+type Race {
+  started: MonotonicTime,
+  board: Leaderboard,
+  solvers: List<Solver> = [],
+  processes: Children<Int>,  // Each one's key is its index in `solvers`.
+}
+
+// Races the programs until they've all finished, the deadline has passed or the task is canceled.
+// However the race ends, every solver has exited when this returns. `source` is the text that the
+// instance was read from.
+pub fn run(
+  take instance: Instance,
+  source: [u8],
+  programs: [cli.Setting],
+  deadline: Duration,
+) -> Outcome {
+  var race = Race {
+    started: Clock.monotonic(),
+    board: Leaderboard.new(instance),
+    processes: Children<Int>.new(max_queued_bytes: source.size),
+  }
+
+  for program in programs { race.start(program, source) }
+  tasks.limit_waits(deadline - race.elapsed(), () => race.follow())
+
+  // `stop_all` would drop the candidates that haven't been read yet.
+  for index in 0..race.solvers.size { race.processes.stop(index) }
+  tasks.uncanceled(forever, () => race.follow())
+
+  Outcome { winner: race.board.best, solvers: race.solvers.map(solver => solver.report()) }
+}
+
+fn Race.elapsed(self) -> Duration { Clock.monotonic() - @started }
+
+// A solver gets the instance on its standard input, and not by name, so it sees the same bytes as
+// the verifier even if the file is changed during the race.
+fn Race.start(edit self, program: cli.Setting, source: [u8]) {
+  options = exec.Start {
+    input: :pipe,
+    output: :pipe,
+    error: :inherit,
+    group: :tree(0s),  // A solver only counts as exited once all that it started has too.
+    input_permit: exec.any_input(),
+  }
+
+  // The answer has to wait for every exit, so this never gives up on a killed process.
+  stop = exec.StopOptions { grace, after_kill: forever }
+  index = @solvers.size
+  @solvers.push(Solver { name: program.text(), output: SolverOutput.new(@board.instance) })
+  if not @processes.add(index, exec.start("{program.setting()}", options), stop: stop) {
+    panic("each solver has an index of its own")
+  }
+
+  // Nothing is queued yet, so this is only refused if the solver didn't start. Its exit says why.
+  _ = @processes.send(index, source)
+  @processes.close(index)
+}
+
+// Handles what the solvers do, until they've all exited or the task is canceled or out of time.
+fn Race.follow(edit self) {
+  while not @processes.is_empty() and tasks.yield_now() {
+    @processes.wait()
+    elapsed = @elapsed()
+    while @processes.next() is some(event) {
+      match take event {
+        :output(index, chunk) => @read(index, chunk, is_last: false, elapsed)
+        :exited(index, ending) => {
+          @read(index, [], is_last: true, elapsed)
+          @solvers[index].ending = ending
+        }
+        :error(_, _) | :writable(_) => {}
+      }
+    }
+  }
+}
+
+fn Race.read(edit self, index: Int, take chunk: List<u8>, is_last: Bool, elapsed: Duration) {
+  edit solver = @solvers[index]
+  solver.output.read(chunk, is_last, Origin { solver: solver.name, elapsed }, edit @board)
+}
+
+fn Solver.report(self) -> SolverReport {
+  ending = @ending else panic("the race only ends once every solver has exited")
+  SolverReport { name: @name, tally: @output.tally, ending }
+}
