@@ -5,7 +5,9 @@ import cli
 import io
 import ./answer
 import ./fleet
+import ./leaderboard { Winner }
 import ./race
+import ./summary
 
 // Races route solvers on a fleet instance, and prints the best verified routes.
 data Options {
@@ -23,6 +25,16 @@ Options is cli.Cli {
   deadline as "-d --deadline DURATION"
 }
 
+// Returns the exit code.
+fn write_answer(best: Winner?) -> u8 {
+  winner = best else return io.report(1, "portfolio: no solver found feasible routes")
+  io.write_stdout(answer.text(winner)) catch e {
+    return io.report(3, "portfolio: the answer was lost: {e}")
+  }
+
+  0
+}
+
 fn main() -> u8 {
   options = cli.read<Options>("portfolio") catch e { return cli.report(e) }
   source = io.read(options.instance.path()) catch e { return io.report(2, "portfolio: {e}") }
@@ -31,10 +43,7 @@ fn main() -> u8 {
   }
 
   outcome = race.run(instance, source, options.solvers, options.deadline)
-  winner = outcome.winner else return io.report(1, "portfolio: no solver found feasible routes")
-  io.write_stdout(answer.text(winner)) catch e {
-    return io.report(3, "portfolio: the answer was lost: {e}")
-  }
-
-  0
+  exit_code = write_answer(outcome.winner)
+  for solver in outcome.solvers { summary.log(solver) }
+  exit_code
 }

@@ -4,7 +4,7 @@ import exec { Exec, Script, ScriptStep }
 import json
 import sim
 import system { Stdout }
-import server/scenarios { CommandResult, run_command }
+import server/scenarios { CommandResult, run_command, start_command }
 import ./samples { town_json }
 
 const costs_97 = `{"routes": [[1, 2], [3]]}`
@@ -86,7 +86,9 @@ test "every solver is stopped at the deadline, and exits before the answer" {
 test "a candidate that's printed while its solver is being stopped counts" {
   with_tool(() => {
     add_solver("last", [:sleep(60500ms), :stdout(costs_92), :sleep(1h)], ignores_signals: true)
-    expect verdict(run_command("town.json last --deadline 1m")) == "last 92 at 61s"
+    result = run_command("town.json last --deadline 1m")
+    expect verdict(result) == "last 92 at 61s"
+    expect result.stderr == "last: 1 verified, 0 rejected, had to be killed\n"
   })
 }
 
@@ -98,14 +100,36 @@ test "solvers that fail don't spoil the race" {
     Exec.register("deaf", Script { steps: [:sleep(1h)] })
     result = run_command("town.json missing crash deaf fine --deadline 1m")
     expect result.exit_code == 0 and verdict(result) == "crash 92 at 0s"
+    expect result.stderr.lines() == [
+      "missing: 0 verified, 0 rejected, couldn't start: no such file or folder",
+      "crash: 1 verified, 1 rejected, failed with exit code 139",
+      "crash: line 2 was the first rejected: must be JSON, but ends too soon",
+      "deaf: 0 verified, 0 rejected, stopped",
+      "fine: 1 verified, 0 rejected, finished",
+    ]
   })
 }
 
 test "with no feasible candidate, there's no answer" {
   with_tool(() => {
     add_solver("cheat", [prints(overloaded)])
-    expect run_command("town.json cheat --deadline 1m")
-      == CommandResult { exit_code: 1, stderr: "portfolio: no solver found feasible routes\n" }
+    result = run_command("town.json cheat --deadline 1m")
+    expect result.exit_code == 1 and result.stdout == ""
+    expect result.stderr.lines() == [
+      "portfolio: no solver found feasible routes",
+      "cheat: 0 verified, 1 rejected, finished",
+      "cheat: line 1 was the first rejected: truck 1 carries 13, and holds 10",
+    ]
+  })
+}
+
+test "an answer that can't be written is reported" {
+  with_tool(() => {
+    add_solver("only", [:sleep(1s), prints(costs_97)])
+    process = start_command("town.json only --deadline 1m")
+    process.close_output()
+    expect process.wait_for_exit(1m) == 3
+    expect process.stderr().starts_with("portfolio: the answer was lost: ")
   })
 }
 

@@ -1,0 +1,27 @@
+// Tells the planner how each solver fared, on standard error.
+import exec
+import system
+import ./race { SolverReport }
+
+pub fn log(solver: SolverReport) {
+  name = system.unquoted_line(solver.name)
+  tally = solver.tally
+  counts: LogLine = "{tally.verified} verified, {tally.rejected} rejected"
+  Log.line("{name}: {counts}, {describe(solver.ending)}")
+  if tally.first_rejection is some(first) {
+    Log.line("{name}: line {first.line_number} was the first rejected: {first.reason}")
+  }
+}
+
+fn describe(ending: exec.RunResult) -> LogLine {
+  match ending.status {
+    :exited(0) => "finished"
+    :exited(code) => "failed with exit code {code}"
+    :killed(signal) => "ended by signal {signal}"
+    :canceled => if ending.stop_result is some(:killed(9)) { "had to be killed" } else { "stopped" }
+    :needs_terminal => "stopped for using the terminal"
+    :not_runnable => "couldn't start: it isn't a program"
+    :failed(cause) => "couldn't start: {cause}"
+    :timed_out | :too_large => panic("a solver has no time or output limit of its own")
+  }
+}
