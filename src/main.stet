@@ -3,6 +3,7 @@
 // Races the solvers on the instance, and prints the best verified routes.
 import cli
 import io
+import sockets
 import ./answer
 import ./fleet
 import ./leaderboard { Winner }
@@ -42,8 +43,13 @@ fn main() -> u8 {
     return io.report(2, "portfolio: {options.instance}: {e}")
   }
 
-  outcome = race.run(instance, source, options.solvers, options.deadline)
+  // A signal only brings the deadline forward. The race limits how long stopping takes.
+  (outcome, received) = sockets.until_signal([:int, :term, :hup], grace: forever, () => {
+    race.run(instance, source, options.solvers, options.deadline)
+  })
+
   exit_code = write_answer(outcome.winner)
   for solver in outcome.solvers { summary.log(solver) }
+  if received is some(signal) { Signals.exit_with_signal(signal) }
   exit_code
 }

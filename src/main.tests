@@ -4,6 +4,8 @@ import exec { Exec, Script, ScriptStep }
 import json
 import sim
 import system { Stdout }
+import tasks
+import unix
 import server/scenarios { CommandResult, run_command, start_command }
 import ./samples { town_json }
 
@@ -120,6 +122,22 @@ test "with no feasible candidate, there's no answer" {
       "cheat: 0 verified, 1 rejected, finished",
       "cheat: line 1 was the first rejected: truck 1 carries 13, and holds 10",
     ]
+  })
+}
+
+test "a signal ends the race early, and the best so far is still written after every exit" {
+  with_tool(() => {
+    add_solver("slow", [prints(costs_97), :sleep(30s), prints(costs_92)])
+    add_solver("stubborn", [:sleep(24h)], ignores_signals: true)
+    process = start_command("town.json slow stubborn --deadline 1h")
+    _ = tasks.sleep(10s)
+    signal: unix.SignalKind = each(:int, :term, :hup)
+    process.signal(signal)
+    expect process.wait_for_exit(2s) == signal.exit_code()
+    expect verdict(CommandResult { stdout: process.stdout() }) == "slow 97 at 0s"
+    expect before Stdout.write_unbuffered(_, _) {
+      Exec.wait returned :killed(15) and Exec.wait returned :killed(9)
+    }
   })
 }
 
