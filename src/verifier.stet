@@ -1,6 +1,7 @@
 // Checks a candidate against the instance. Nothing that a solver says is trusted but the order of
 // its visits, so the times, the loads and the cost are all worked out here.
 import ./fleet { Instance, Time, depot }
+import ./rules
 
 // The numbers of the customers that one truck visits, in order. A candidate's first route is for
 // the first truck, and so on.
@@ -37,7 +38,27 @@ Violation is Shown {
   }
 }
 
+// A plan describes these routes if it has their cost, and each one's load and stops.
+pub spec fn Plan.describes(self, instance: Instance, routes: [Route]) -> Bool {
+  @cost == rules.cost(instance, routes)
+    and @trips.size == routes.size
+    and every truck, trip in @trips { trip.describes(instance, routes[truck]) }
+}
+
+spec fn Trip.describes(self, instance: Instance, route: [Int]) -> Bool {
+  @load == rules.load(instance, route) and is_schedule(@stops, instance, route)
+}
+
+spec fn is_schedule(stops: [Stop], instance: Instance, route: [Int]) -> Bool {
+  stops.size == route.size and every at, stop in stops {
+    stop.customer == route[at] and stop.arrival == rules.time_after(instance, route, at + 1)
+  }
+}
+
 pub fn verify(instance: Instance, routes: [Route]) -> Plan {
+  claim succeeds == rules.is_feasible(instance, routes)
+  claim if succeeds { result.describes(instance, routes) }
+
   if routes.size > instance.trucks.size {
     fail Violation.too_many_routes(routes.size, instance.trucks.size)
   }
@@ -45,6 +66,13 @@ pub fn verify(instance: Instance, routes: [Route]) -> Plan {
   check_visits(instance, routes)
   var cost = 0, trips = List<Trip>()
   for index, route in routes {
+    invariant cost == rules.cost(instance, routes[..index]) and trips.size == index
+    invariant every truck in 0..index {
+      trips[truck].describes(instance, routes[truck])
+        and trips[truck].load <= instance.trucks[truck].capacity
+        and rules.is_on_time(instance, routes[truck])
+    }
+
     load = route.sum(number => Int(instance.customer(number).demand))
     capacity = instance.trucks[index].capacity
     if load > capacity { fail Violation.overloaded(index + 1, load, capacity) }
@@ -57,9 +85,22 @@ pub fn verify(instance: Instance, routes: [Route]) -> Plan {
 
 // Fails unless the routes visit every customer once, and nothing else.
 fn check_visits(instance: Instance, routes: [Route]) {
+  claim succeeds == rules.visits_each_customer_once(instance, routes)
+
   var is_visited = List.filled(instance.customers.size, false)
-  for route in routes {
-    for number in route {
+  for truck, route in routes {
+    invariant every done in routes[..truck] { rules.has_only_customers(instance, done) }
+    invariant every index, visited in is_visited {
+      rules.visit_count(routes[..truck], index + 1) == if visited { 1 } else { 0 }
+    }
+
+    for at, number in route {
+      invariant rules.has_only_customers(instance, route[..at])
+      invariant every index, visited in is_visited {
+        rules.visit_count(routes[..truck], index + 1) + route[..at].count(n => n == index + 1)
+          == if visited { 1 } else { 0 }
+      }
+
       if not instance.has_customer(number) { fail Violation.unknown_customer(number) }
       if is_visited[number - 1] { fail Violation.visited_twice(number) }
       is_visited[number - 1] = true
@@ -71,8 +112,15 @@ fn check_visits(instance: Instance, routes: [Route]) {
 
 // Works out when the truck serves each customer. If it's early, it waits for the window to open.
 fn schedule(instance: Instance, route: [Int]) -> List<Stop> {
+  proved require rules.has_only_customers(instance, route)
+  claim succeeds == rules.is_on_time(instance, route)
+  claim if succeeds { is_schedule(result, instance, route) }
+
   var stops = List<Stop>(), place = depot, now: Time = 0
-  for number in route {
+  for at, number in route {
+    invariant place == (route.get(at - 1) else depot)
+      and now == rules.time_after(instance, route, at)
+
     customer = instance.customer(number)
     arrival = max(Int(now) + instance.travel[place][number], customer.earliest)
     if arrival > customer.latest { fail Violation.late(number, arrival, customer.latest) }
@@ -86,9 +134,14 @@ fn schedule(instance: Instance, route: [Int]) -> List<Stop> {
 
 // A truck with no customers stays at the depot, whatever the matrix says of that journey.
 fn travel_time(instance: Instance, route: [Int]) -> Int {
+  claim result == rules.route_cost(instance, route)
+
   if route.is_empty() { return 0 }
   var total = 0, place = depot
-  for number in route {
+  for at, number in route {
+    invariant place == (route.get(at - 1) else depot)
+      and total == rules.first_legs(instance, route, at)
+
     total += instance.travel[place][number]
     place = number
   }

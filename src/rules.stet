@@ -1,0 +1,80 @@
+// What it means for routes to be feasible, and what they cost, in the spec's words. This is only
+// for claims. It calls none of the verifier's code, so that one slip can't change both.
+import ./fleet { Instance }
+
+pub spec fn is_feasible(instance: Instance, routes: [List<Int>]) -> Bool {
+  routes.size <= instance.trucks.size
+    and visits_each_customer_once(instance, routes)
+    and every truck, route in routes {
+      load(instance, route) <= instance.trucks[truck].capacity and is_on_time(instance, route)
+    }
+}
+
+pub spec fn visits_each_customer_once(instance: Instance, routes: [List<Int>]) -> Bool {
+  (every route in routes { has_only_customers(instance, route) })
+    and every number in 1..=instance.customers.size { visit_count(routes, number) == 1 }
+}
+
+pub spec fn has_only_customers(instance: Instance, route: [Int]) -> Bool {
+  every number in route { 1 <= number <= instance.customers.size }
+}
+
+pub spec fn visit_count(routes: [List<Int>], number: Int) -> Int {
+  routes.sum(route => route.count(visited => visited == number))
+}
+
+// What a truck has to carry for these customers.
+pub spec fn load(instance: Instance, route: [Int]) -> Int {
+  route.sum(number => demand(instance, number))
+}
+
+pub spec fn is_on_time(instance: Instance, route: [Int]) -> Bool {
+  every stop, number in route {
+    earliest(instance, number) <= time_after(instance, route, stop + 1) <= latest(instance, number)
+  }
+}
+
+// When a truck makes the last of its first `stops` stops, if it never waits longer than it has to.
+pub spec fn time_after(instance: Instance, route: [Int], stops: Int) -> Int {
+  if not 1 <= stops <= route.size { return 0 }
+  reached = time_after(instance, route, stops - 1) + leg(instance, route, stops - 1)
+  max(reached, earliest(instance, route[stops - 1]))
+}
+
+// The travel time of all the trucks, from the depot and back to it.
+pub spec fn cost(instance: Instance, routes: [List<Int>]) -> Int {
+  routes.sum(route => route_cost(instance, route))
+}
+
+pub spec fn route_cost(instance: Instance, route: [Int]) -> Int {
+  if route.size == 0 { 0 } else { first_legs(instance, route, route.size + 1) }
+}
+
+pub spec fn first_legs(instance: Instance, route: [Int], legs: Int) -> Int {
+  if legs <= 0 {
+    0
+  } else {
+    first_legs(instance, route, legs - 1) + leg(instance, route, legs - 1)
+  }
+}
+
+// The travel time to a stop from the one before. Before the first stop and after the last, the
+// truck is at the depot, which is place 0.
+pub spec fn leg(instance: Instance, route: [Int], stop: Int) -> Int {
+  row = instance.travel.get(route.get(stop - 1) else 0) else return 0
+  row.get(route.get(stop) else 0) else 0
+}
+
+// A spec function needs a value for every input. The zeros for a customer who doesn't exist never
+// matter, since such a route isn't feasible.
+pub spec fn demand(instance: Instance, number: Int) -> Int {
+  instance.customers.get(number - 1)?.demand else 0
+}
+
+pub spec fn earliest(instance: Instance, number: Int) -> Int {
+  instance.customers.get(number - 1)?.earliest else 0
+}
+
+pub spec fn latest(instance: Instance, number: Int) -> Int {
+  instance.customers.get(number - 1)?.latest else 0
+}
