@@ -55,9 +55,28 @@ spec fn is_schedule(stops: [Stop], instance: Instance, route: [Int]) -> Bool {
   }
 }
 
+// What the drivers rely on, judged from the plan alone: no truck is sent out overloaded, and a
+// driver who keeps to the written times can make each journey and never finds a customer closed.
+pub spec fn Plan.can_be_driven(self, instance: Instance) -> Bool {
+  @trips.size <= instance.trucks.size and every truck, trip in @trips {
+    trip.stops.sum(stop => rules.demand(instance, stop.customer)) <= instance.trucks[truck].capacity
+      and every at in 0..trip.stops.size { can_make_stop(instance, trip.stops, at) }
+  }
+}
+
+spec fn can_make_stop(instance: Instance, stops: [Stop], at: Int) -> Bool {
+  stop = stops.get(at) else return false
+  previous = stops.get(at - 1) else Stop { customer: 0, arrival: 0 }
+  customer = instance.customers.get(stop.customer - 1) else return false
+  journey = instance.travel.get(previous.customer)?.get(stop.customer) else return false
+  stop.arrival - previous.arrival >= journey
+    and customer.earliest <= stop.arrival <= customer.latest
+}
+
 pub fn verify(instance: Instance, routes: [Route]) -> Plan {
   claim succeeds == rules.is_feasible(instance, routes)
   claim if succeeds { result.describes(instance, routes) }
+  claim if succeeds { result.can_be_driven(instance) }
 
   if routes.size > instance.trucks.size {
     fail Violation.too_many_routes(routes.size, instance.trucks.size)
