@@ -10,6 +10,10 @@ import ./leaderboard { Winner }
 import ./race
 import ./summary
 
+// Nothing is written until the race is over, and `race.run` checks that every solver has exited.
+claim before io.write_stdout(_) { race.run returned _ }
+claim never uses Stdout except [io.write_stdout, cli.read, cli.report]  // cli prints the help.
+
 // Races route solvers on a fleet instance, and prints the best verified routes.
 data Options {
   instance: cli.File,  // the trucks, customers and travel times, as JSON

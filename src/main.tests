@@ -125,6 +125,69 @@ test "with no feasible candidate, there's no answer" {
   })
 }
 
+table Printed | line: Str   | cost: Int? {
+  dear        | costs_97    | 97
+  cheap       | costs_92    | 92
+  infeasible  | overloaded  | none
+  nonsense    | "searching" | none
+}
+
+// The solver, from 0, that prints a line. The lines come ten seconds apart.
+type Turn { solver: SolverIndex, printed: Printed }
+type SolverIndex = Int where 0 <= it < 3
+type Turns = List<Turn> where it.size <= 8
+
+test "the winner is the first to print the lowest feasible cost by the deadline" (turns: Turns) {
+  var expected: Text? = none, lowest = Int.max_value()
+  for index, turn in turns {
+    if index * 10 < 55 and turn.printed.cost is some(cost) and cost < lowest {
+      lowest = cost
+      expected = "s{turn.solver} {cost} at {index * 10}s"
+    }
+  }
+
+  with_tool(() => {
+    for solver in 0..3 {
+      var steps = List<ScriptStep>()
+      for turn in turns {
+        if turn.solver == solver { steps.push(prints(turn.printed.line)) }
+        steps.push(:sleep(10s))
+      }
+
+      add_solver("s{solver}", steps)
+    }
+
+    result = run_command("town.json s0 s1 s2 --deadline 55s")
+    if expected is some(winner) {
+      expect result.exit_code == 0 and verdict(result) == winner
+    } else {
+      expect result.exit_code == 1 and result.stdout == ""
+    }
+  })
+}
+
+test "when solvers print at the same moment, the cheapest wins in any order" {
+  with_tool(() => {
+    add_solver("dear", [:stdout(costs_97[..9]), :sleep(5s), prints(costs_97[9..]), :sleep(1h)])
+    add_solver("cheap", [:stdout(costs_92[..14]), :sleep(5s), prints(costs_92[14..])])
+    add_solver("cheat", [:sleep(5s), prints(overloaded)])
+    solvers = each("dear cheap cheat", "cheat cheap dear")
+    result = simulate(only: [], () => run_command("town.json {solvers} --deadline 1m"))
+    expect verdict(result) == "cheap 92 at 5s"
+  })
+}
+
+test "whatever fails, an answer is feasible and comes after the last solver is waited for" {
+  with_tool(() => {
+    add_solver("honest", [prints(costs_97), :sleep(1h)], ignores_signals: true)
+    add_solver("cheat", [prints(overloaded), :sleep(1h)])
+    result = simulate(() => run_command("town.json honest cheat --deadline 1m"))
+    if result.exit_code == 0 { expect verdict(result).starts_with("honest 97 ") }
+    expect result.exit_code != 101
+    expect before Exec.wait(_) { Stdout.write_unbuffered never called }
+  })
+}
+
 test "a signal ends the race early, and the best so far is still written after every exit" {
   with_tool(() => {
     add_solver("slow", [prints(costs_97), :sleep(30s), prints(costs_92)])
