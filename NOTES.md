@@ -14,3 +14,13 @@
 5. The kept answer never costs more than any earlier verified candidate.
 6. Every solver has been stopped and has exited before the final answer is written.
 7. A solver that crashes, hangs or prints nonsense doesn't cost me the others' answers, or hold up the deadline.
+
+## Other rules
+- The race ends before the deadline if every solver has exited.
+- A solver that can't start, or that fails, doesn't change the exit code. What it printed before it failed still counts.
+- A solver that's stopped before it has been sent the whole instance is killed at once, without its second of grace.
+- Processes that a solver leaves behind are killed when it exits. One that can't be killed, as under sudo, is given up on within 10 seconds, with a line on standard error.
+- `found_after_ms` is when the candidate was read, counted from when the solvers were started.
+- An instance with an unknown field is refused, since the field may be a constraint that wouldn't be checked. A candidate's unknown fields are ignored, including its own cost.
+- A blank line from a solver is skipped. Any other line that isn't a candidate counts as rejected, and so does one of over 1 MiB plus 64 bytes for each customer and truck.
+- A candidate may have empty routes, which cost nothing, or fewer routes than trucks. One with more routes than trucks is rejected, even if some are empty.

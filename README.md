@@ -1,3 +1,44 @@
 # Truck route solver portfolio
 
-Races several route solvers on one fleet instance, and prints the best verified routes.
+Runs several route solvers at once on one fleet instance, verifies every candidate that they print, and keeps the cheapest feasible one. At the deadline it stops the solvers, waits for them to exit, and prints the winning routes.
+
+    stet build -o tmp/portfolio
+    tmp/portfolio examples/town.json examples/greedy.py examples/guess.py --deadline 2s
+
+The answer is one line of JSON on standard output, shown wrapped here. `cost` is the total travel time, `trucks` is in the instance's order, and `arrival` is after any wait for the window to open.
+
+    {"solver":"examples/guess.py","found_after_ms":21,"cost":92,"trucks":[
+      {"load":9,"stops":[{"customer":2,"arrival":25},{"customer":3,"arrival":45}]},
+      {"load":4,"stops":[{"customer":1,"arrival":10}]}]}
+
+Standard error then says how each solver ended, how many of its candidates were verified and rejected, and why the first was rejected.
+
+The exit code is 0 for an answer, 1 if no candidate was feasible, 2 for a bad command line or instance, and 3 if the answer couldn't be written. Ctrl-C, SIGTERM and SIGHUP end the race early: the best answer so far is still written, and the command then ends by that signal.
+
+## The instance
+[examples/town.json](examples/town.json) has every field. Numbers are whole, from 0 to 4,294,967,295, in any units.
+
+- `trucks`: each has a `capacity`. They all leave the depot at time 0.
+- `customers`: each has a `demand`, and a window from `earliest` to `latest`, both included. They're numbered from 1.
+- `travel`: `travel[a][b]` is the time from place a to place b. Place 0 is the depot.
+
+## Writing a solver
+A solver is any program. It's started with no arguments, so give it options in a wrapper script. It reads the instance on standard input, and prints and flushes a line for each candidate. The first route is for the first truck, and so on, and routes leave out the depot.
+
+    {"routes": [[2, 3], [1]]}
+
+At the deadline it gets SIGTERM, and a second later it's killed, along with every process that it started. Its standard error is passed through. Solvers run with your rights, and aren't sandboxed.
+
+## What's proved
+These are proved against the definitions in [src/rules.stet](src/rules.stet).
+
+- The verifier accepts a candidate exactly when it has no more routes than there are trucks, visits every customer once, meets every window and overloads no truck. The cost, loads and arrival times that it works out are right.
+- The kept answer is always one of the feasible candidates, and a driver who keeps to its times can make every journey and finds every customer open.
+- A candidate that fails verification never replaces the kept answer.
+- The kept answer costs no more than any feasible candidate that has been checked, and a tie goes to the earlier one.
+- No answer is written until the race has ended. That every solver has exited by then is checked on every run, and tested.
+
+## What's only tested
+Reading the instance, reading candidates from a solver's output, writing the answer as JSON, the solver and time that it names, the deadline, signals and stopping processes. The tests use fake solvers on a simulated clock, and real processes that crash, hang, flood their output or leave others behind.
+
+The largest instance in the tests has 2,000 customers. In one run by hand, 10,000 customers (480 MB) and four trivial solvers took 3 seconds and 3 GB, since each solver is sent its own copy.
