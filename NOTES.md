@@ -22,5 +22,5 @@
 - Processes that a solver leaves behind are killed when it exits. One that can't be killed, as under sudo, is given up on within 10 seconds, with a line on standard error.
 - `found_after_ms` is when the candidate was read, counted from when the solvers were started.
 - An instance with an unknown field is refused, since the field may be a constraint that wouldn't be checked. A candidate's unknown fields are ignored, including its own cost.
-- A blank line from a solver is skipped. Any other line that isn't a candidate counts as rejected, and so does one of over 1 MiB plus 64 bytes for each customer and truck.
+- A blank line from a solver is skipped. Any other line that isn't a candidate counts as rejected. So does any line of over 1 MiB plus 64 bytes for each customer and truck, counting its line ending.
 - A candidate may have empty routes, which cost nothing, or fewer routes than trucks. One with more routes than trucks is rejected, even if some are empty.

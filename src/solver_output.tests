@@ -1,8 +1,9 @@
+import ./fleet { Customer, Truck }
 import ./samples { town }
 
 // Returns the tally and the best cost, after a solver has printed these chunks and exited.
-fn read_all(chunks: [[u8]]) -> (Tally, Int?) {
-  var board = Leaderboard.new(town()), output = SolverOutput.new(board.instance)
+fn read_all(chunks: [[u8]], instance: Instance = town()) -> (Tally, Int?) {
+  var board = Leaderboard.new(instance), output = SolverOutput.new(board.instance)
   origin = Origin { solver: "solver", elapsed: 1s }
   for chunk in chunks { output.read(copy chunk, is_last: false, origin, edit board) }
   output.read([], is_last: true, origin, edit board)
@@ -50,4 +51,45 @@ test "an overlong line is rejected once, and skipped" {
   expect tally.first_rejection
     == Rejection { line_number: 1, reason: "it's too long to be a candidate" }
   expect read_all([block, block]).0.rejected == 1
+}
+
+// An instance in which one truck can serve everyone, and a candidate for it.
+fn easy_day(customers: Size, trucks: Size) -> (Instance, Text) {
+  instance = Instance {
+    trucks: List.filled(trucks, Truck { capacity: 0 }),
+    customers: List.filled(customers, Customer { demand: 0, earliest: 0, latest: 0 }),
+    travel: List.filled(customers + 1, List.filled(customers + 1, u32(0))),
+  }
+
+  (instance, json.encode(Candidate { routes: [List.filled_by(customers, i => i + 1)] }))
+}
+
+// Prints the candidate on a line of this size, in pieces as a pipe would deliver it.
+fn tally_of_line(instance: Instance, candidate: Str, size: Size, ending: Str) -> Tally {
+  line = " ".repeat(size - candidate.size - ending.size) + candidate + ending
+  read_all(line.bytes.chunks(65_536).list(), instance).0
+}
+
+test "a line may have 1 MiB and 64 bytes for each customer and truck, and not a byte more" {
+  (customers, trucks, limit) = each((0, 1, 1_048_640), (100, 1, 1_055_040), (0, 50, 1_051_776))
+  ending = each("\n", "\r\n", "")
+  (instance, candidate) = easy_day(customers, trucks)
+  expect tally_of_line(instance, candidate, limit, ending) == Tally { verified: 1 }
+  expect tally_of_line(instance, candidate, limit + 1, ending) == Tally {
+    rejected: 1,
+    first_rejection: Rejection { line_number: 1, reason: "it's too long to be a candidate" },
+  }
+}
+
+test "a line that's just too long takes no other line with it, wherever the output is split" {
+  limit = 1_048_896  // The town has three customers and two trucks.
+  printed = "{costs_92.pad_start(limit)}\n{costs_97}\n".bytes
+  at = each(0, limit - 1, limit, limit + 1, limit + 2)
+  (tally, cost) = read_all([printed[..at], printed[at..]])
+  expect tally.verified == 1 and tally.rejected == 1 and cost == 97
+}
+
+test "the end of an overlong line isn't taken for a candidate" {
+  (tally, cost) = read_all([" ".repeat(2_000_000), "{costs_92}\n"])
+  expect tally.verified == 0 and tally.rejected == 1 and cost is none
 }
