@@ -6,7 +6,7 @@ import sim
 import system { Stdout }
 import tasks
 import unix
-import server/scenarios { CommandResult, run_command, start_command }
+import server/scenarios { CommandResult, run_command, start_command, write_file }
 import ./samples { town_json }
 
 const costs_97 = `{"routes": [[1, 2], [3]]}`
@@ -91,6 +91,29 @@ test "a candidate that's printed while its solver is being stopped counts" {
     result = run_command("town.json last --deadline 1m")
     expect verdict(result) == "last 92 at 61s"
     expect result.stderr == "last: 1 verified, 0 rejected, had to be killed\n"
+  })
+}
+
+test "a solver that hasn't been sent the whole instance is killed without its grace" {
+  with_tool(() => {
+    write_file("large.json", town_json + " ".repeat(2_000_000))  // It's more than a pipe holds.
+    Exec.register("deaf", Script { steps: [prints(costs_97), :sleep(1h)], ignores_signals: true })
+    add_solver("reader", [:sleep(1h)])
+
+    // Either the deadline or Ctrl-C stops the race after a minute.
+    is_interrupted = each(false, true)
+    process = start_command("large.json deaf reader -d {if is_interrupted { 1h } else { 1m }}")
+    _ = tasks.sleep(1m)
+    if is_interrupted { process.signal(:int) }
+    expect process.wait_for_exit(500ms) == if is_interrupted { 130 } else { 0 }
+    expect verdict(CommandResult { stdout: process.stdout() }) == "deaf 97 at 0s"
+    expect process.stderr().lines() == [
+      "deaf: 1 verified, 0 rejected, had to be killed",
+      "reader: 0 verified, 0 rejected, stopped",
+    ]
+    expect before Stdout.write_unbuffered(_, _) {
+      Exec.wait returned :killed(9) and Exec.wait returned :killed(15)
+    }
   })
 }
 

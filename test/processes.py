@@ -83,6 +83,22 @@ def ctrl_c_is_noticed_during_a_flood():
     assert race.returncode == -signal.SIGINT and answer["cost"] == 6, (race.returncode, answer)
 
 
+def a_solver_with_part_of_the_instance_is_killed_at_once():
+    """It mustn't see its input end, or get the time to finish on the part that it has."""
+    write_instance(1000)  # That's more than a pipe holds.
+    race = start([
+        solver("slow", "trap 'cat > /dev/null; cat best; exit' TERM; "
+                       "head -c 10 > /dev/null; cat worse; sleep 60 & wait"),
+        solver("reader", "trap exit TERM; cat > /dev/null; sleep 60 & wait"),
+    ], deadline_seconds=3)
+    answer, summary = finish(race, process_count=2, seconds_left=3)
+    assert race.returncode == 0 and (answer["solver"], answer["cost"]) == ("./slow", 2002), summary
+    assert summary.splitlines() == [
+        "./slow: 1 verified, 0 rejected, had to be killed",
+        "./reader: 0 verified, 0 rejected, stopped",
+    ], summary
+
+
 def a_large_instance_reaches_every_solver_that_reads_it():
     write_instance(2000)
     race = start([
@@ -100,4 +116,5 @@ def a_large_instance_reaches_every_solver_that_reads_it():
 signal.signal(signal.SIGINT, signal.default_int_handler)
 misbehaving_solvers_are_all_stopped()
 ctrl_c_is_noticed_during_a_flood()
+a_solver_with_part_of_the_instance_is_killed_at_once()
 a_large_instance_reaches_every_solver_that_reads_it()
