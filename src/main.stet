@@ -10,8 +10,25 @@ import ./leaderboard { Winner }
 import ./race
 import ./summary
 
+// The race is the one that was asked for, and its solvers get the text that the instance came from.
+claim before race.run(instance, source, programs, deadline) {
+  fleet.parse(source) returned instance and any cli.read<Options> returned options {
+    io.read(options.instance.path()) returned source
+      and programs == options.solvers
+      and deadline == options.deadline
+  }
+}
+
 // Nothing is written until the race is over, and `race.run` checks that every solver has exited.
 claim before io.write_stdout(_) { race.run returned _ }
+
+// What's written is the winner of that race.
+claim before io.write_stdout(output) {
+  any race.run returned outcome {
+    outcome.winner is some(winner) and answer.announces(output, winner)
+  }
+}
+
 claim never uses Stdout except [io.write_stdout, cli.read, cli.report]  // cli prints the help.
 
 // Races route solvers on a fleet instance, and prints the best verified routes.
@@ -41,6 +58,11 @@ fn write_answer(best: Winner?) -> u8 {
 }
 
 fn main() -> u8 {
+  // There's one race and at most one answer, and a race that has a winner always leads to one.
+  claim race.run.calls.size <= 1 and io.write_stdout.calls.size <= 1
+  claim after race.run returned outcome { outcome.winner is none or io.write_stdout called }
+  claim after race.run returned _ { (result == 0) == (io.write_stdout returned _) }
+
   options = cli.read<Options>("portfolio") catch e { return cli.report(e) }
   source = io.read(options.instance.path()) catch e { return io.report(2, "portfolio: {e}") }
   instance = fleet.parse(source) catch e {
