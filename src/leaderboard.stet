@@ -8,31 +8,42 @@ pub data Origin { solver: Text, elapsed: Duration }
 
 pub data Winner { plan: Plan, origin: Origin }
 
+// A candidate as it was offered, whether or not it's feasible.
+pub data Offer { routes: List<Route>, origin: Origin }
+
+// The winner is this candidate, which is feasible, and it's credited to the right solver and time.
+pub spec fn Winner.came_from(self, instance: Instance, offer: Offer) -> Bool {
+  rules.is_feasible(instance, offer.routes)
+    and @plan.describes(instance, offer.routes)
+    and @origin == offer.origin
+}
+
+// If these routes are feasible, there's a winner, and it costs no more than they do.
+pub spec fn is_no_worse(best: Winner?, instance: Instance, routes: [Route]) -> Bool {
+  if rules.is_feasible(instance, routes) {
+    best is some(winner) and winner.plan.cost <= rules.cost(instance, routes)
+  }
+}
+
 pub type Leaderboard {
   pub readonly instance: Instance,
   pub readonly best: Winner? = none,
-  offered: ProofOnly<List<List<Route>>> = proof_only([]),
+  pub readonly offered: ProofOnly<List<Offer>> = proof_only([]),
 }
   // The kept answer is one of the feasible candidates.
   claim if @best is some(kept) {
-    any routes in @offered {
-      rules.is_feasible(@instance, routes) and kept.plan.describes(@instance, routes)
-    }
+    any offer in @offered { kept.came_from(@instance, offer) }
   }
   claim if @best is some(kept) { kept.plan.can_be_driven(@instance) }
 
   // No feasible candidate has ever been passed over for a dearer one, or for none.
-  claim every routes in @offered {
-    if rules.is_feasible(@instance, routes) {
-      @best is some(kept) and kept.plan.cost <= rules.cost(@instance, routes)
-    }
-  }
+  claim every offer in @offered { is_no_worse(@best, @instance, offer.routes) }
 
 pub fn Leaderboard.new(take instance: Instance) -> Leaderboard { Leaderboard { instance } }
 
 // Verifies a candidate, and keeps it if it's the cheapest so far. A tie goes to the earlier one.
 pub fn Leaderboard.offer(edit self, routes: [Route], origin: Origin) {
-  claim @offered == old @offered + [routes] and @instance == old @instance
+  claim @offered == old @offered + [Offer { routes, origin }] and @instance == old @instance
   claim succeeds == rules.is_feasible(@instance, routes)
   claim if fails { @best == old @best }
 
@@ -43,7 +54,7 @@ pub fn Leaderboard.offer(edit self, routes: [Route], origin: Origin) {
     @best == old @best
   }
 
-  @offered = proof_only(@offered + [routes])
+  @offered = proof_only(@offered + [Offer { routes, origin }])
   plan = verifier.verify(@instance, routes)
   if @best is some(kept) and kept.plan.cost <= plan.cost { return }
   @best = Winner { plan, origin }

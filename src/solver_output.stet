@@ -2,7 +2,7 @@
 import json { Json }
 import streams
 import ./fleet { Instance }
-import ./leaderboard { Leaderboard, Origin }
+import ./leaderboard { Leaderboard, Offer, Origin }
 import ./verifier { Route }
 
 // Any other field is ignored, including a solver's own idea of the cost.
@@ -26,6 +26,30 @@ pub fn SolverOutput.new(instance: Instance) -> SolverOutput {
   SolverOutput { lines: streams.LineReader.new(max_line_bytes(instance)) }
 }
 
+// The line isn't blank, and is JSON that gives these routes.
+pub spec fn proposes(line: [u8], routes: [Route]) -> Bool {
+  text = json.unmarked(line)
+  not line.trim().is_empty()
+    and is_utf8(text)
+    and any candidate: Candidate { json.means(text, candidate) and candidate.routes == routes }
+}
+
+// Every candidate on the lines that have been read is among these offers.
+pub spec fn includes_all_read(offers: [Offer]) -> Bool {
+  every next_line(lines, _, _) returned has_line {
+    every routes: List<Route> {
+      if has_line and proposes(lines.line(), routes) {
+        any offer in offers { offer.routes == routes }
+      }
+    }
+  }
+}
+
+// These routes are on the line that was read last.
+pub spec fn was_just_read(routes: [Route]) -> Bool {
+  last next_line(lines, _, _) returned true and proposes(lines.line(), routes)
+}
+
 // Offers the board each line that this chunk completes. The last chunk completes its last line,
 // even without a newline.
 pub fn SolverOutput.read(
@@ -35,8 +59,22 @@ pub fn SolverOutput.read(
   origin: Origin,
   edit board: Leaderboard,
 ) {
+  // The reader is given the whole chunk, and is asked for lines until it has no more.
+  claim before next_line(_, unread, _) { next_line called or unread == chunk }
+  claim last next_line(_, _, is_last) returned false
+
+  // Every candidate is offered, and nothing else is.
+  claim includes_all_read(board.offered)
+  claim before Leaderboard.offer(_, routes, credited) {
+    was_just_read(routes) and credited == origin
+  }
+
+  // The board keeps what it had.
+  claim board.instance == old board.instance
+  claim every offer in old board.offered { board.offered.has(offer) }
+
   loop {
-    has_line = @lines.next_from_buffer(edit chunk, is_last) catch _ {
+    has_line = next_line(edit @lines, edit chunk, is_last) catch _ {
       @reject("it's too long to be a candidate")
       continue
     }
@@ -55,6 +93,11 @@ pub fn SolverOutput.read(
 
     @tally.verified += 1
   }
+}
+
+// Claims can't ask about the calls of std's reader, so they ask about these.
+fn next_line(edit lines: streams.LineReader, edit chunk: List<u8>, is_last: Bool) -> Bool {
+  lines.next_from_buffer(edit chunk, is_last)
 }
 
 fn SolverOutput.reject(edit self, reason: LogLine) {
