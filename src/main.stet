@@ -19,8 +19,12 @@ claim before race.run(instance, source, programs, deadline) {
   }
 }
 
-// Nothing is written until the race is over, and `race.run` checks that every solver has exited.
-claim before io.write_stdout(_) { race.run returned _ }
+// Nothing is written until the race is over and every solver has exited.
+claim before io.write_stdout(_) {
+  any race.run(_, _, programs, _) returned _ {
+    every index in 0..programs.size { race.has_exited(index) }
+  }
+}
 
 // What's written is the winner of that race.
 claim before io.write_stdout(output) {
@@ -29,6 +33,7 @@ claim before io.write_stdout(output) {
   }
 }
 
+claim never uses programs except [race.run]
 claim never uses Stdout except [io.write_stdout, cli.read, cli.report]  // cli prints the help.
 
 // Races route solvers on a fleet instance, and prints the best verified routes.

@@ -23,6 +23,11 @@ type Race {
   processes: Children<Int>,  // Each one's key is its index in `solvers`.
 }
 
+// The solver with this index has been reported to have exited, or to have failed to start.
+pub spec fn has_exited(index: Int) -> Bool {
+  any Children<Int>.next returned event { event is some(:exited(key, _)) and key == index }
+}
+
 // Races the programs until they've all finished, the deadline has passed or the task is canceled.
 // However the race ends, every solver has exited when this returns. `source` is the text that the
 // instance was read from.
@@ -32,6 +37,19 @@ pub fn run(
   programs: [cli.Setting],
   deadline: Duration,
 ) -> Outcome {
+  // Each program is started once, under its index, and is stopped and has exited by the end.
+  claim exec.start.calls.size == programs.size and Children<Int>.add.calls.size == programs.size
+  claim before Children<Int>.add(_, index, started, _, _) {
+    index == Children<Int>.add.calls.size and last exec.start returned started
+  }
+
+  claim every index in 0..programs.size { Children<Int>.stop(key: index) called }
+  claim every index in 0..programs.size { has_exited(index) }
+
+  // An exit is only reported once the solver and all that it started are gone.
+  claim before exec.start(_, options) { options.group == :tree(0s) }
+  claim before Children<Int>.add(_, _, _, _, stop) { stop.after_kill == forever }
+
   var race = Race {
     started: Clock.monotonic(),
     board: Leaderboard.new(instance),
@@ -39,11 +57,11 @@ pub fn run(
   }
 
   for program in programs { race.start(program, source) }
-  tasks.limit_waits(deadline - race.elapsed(), () => race.follow())
+  tasks.limit_waits(deadline - race.elapsed(), () => race.follow(may_leave_early: true))
 
   // `stop_all` would drop the candidates that haven't been read yet.
   for index in 0..race.solvers.size { race.processes.stop(index) }
-  tasks.uncanceled(forever, () => race.follow())
+  tasks.uncanceled(forever, () => race.follow(may_leave_early: false))
 
   Outcome { winner: race.board.best, solvers: race.solvers.map(solver => solver.report()) }
 }
@@ -74,9 +92,17 @@ fn Race.start(edit self, program: cli.Setting, source: [u8]) {
   @processes.close(index)
 }
 
-// Handles what the solvers do, until they've all exited or the task is canceled or out of time.
-fn Race.follow(edit self) {
-  while not @processes.is_empty() and tasks.yield_now() {
+// Handles what the solvers do until they've all exited, or if it may leave early, until the task is
+// canceled or out of time.
+fn Race.follow(edit self, may_leave_early: Bool) {
+  claim @solvers.size == old @solvers.size
+  claim may_leave_early or every solver in @solvers { solver.ending is not none }
+  claim every index, solver in @solvers {
+    solver.ending == (old @solvers)[index].ending or has_exited(index)
+  }
+
+  while @solvers.any(solver => solver.ending is none) {
+    if not tasks.yield_now() and may_leave_early { return }
     @processes.wait()
     elapsed = @elapsed()
     while @processes.next() is some(event) {
@@ -98,6 +124,8 @@ fn Race.read(edit self, index: Int, take chunk: List<u8>, is_last: Bool, elapsed
 }
 
 fn Solver.report(self) -> SolverReport {
-  ending = @ending else panic("the race only ends once every solver has exited")
+  proved require @ending is not none
+
+  ending = @ending else panic("every solver is proved to have exited")
   SolverReport { name: @name, tally: @output.tally, ending }
 }
