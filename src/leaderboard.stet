@@ -18,6 +18,13 @@ pub spec fn Winner.came_from(self, instance: Instance, offer: Offer) -> Bool {
     and @origin == offer.origin
 }
 
+// The winner came from a call of `Leaderboard.offer`.
+pub spec fn Winner.was_offered(self, instance: Instance) -> Bool {
+  any Leaderboard.offer(_, routes, origin) returned _ {
+    @came_from(instance, Offer { routes, origin })
+  }
+}
+
 // If these routes are feasible, there's a winner, and it costs no more than they do.
 pub spec fn is_no_worse(best: Winner?, instance: Instance, routes: [Route]) -> Bool {
   if rules.is_feasible(instance, routes) {

@@ -8,6 +8,7 @@ import ./answer
 import ./fleet
 import ./leaderboard { Winner }
 import ./race
+import ./solver_output
 import ./summary
 
 // The race is the one that was asked for, and its solvers get the text that the instance came from.
@@ -26,10 +27,13 @@ claim before io.write_stdout(_) {
   }
 }
 
-// What's written is the winner of that race.
+// What's written is the winner of that race. It can be driven, and nothing cheaper was read.
 claim before io.write_stdout(output) {
-  any race.run returned outcome {
-    outcome.winner is some(winner) and answer.announces(output, winner)
+  any race.run(instance, _, _, _) returned outcome {
+    outcome.winner is some(winner)
+      and answer.announces(output, winner)
+      and winner.plan.can_be_driven(instance)
+      and solver_output.none_read_is_better(winner, instance)
   }
 }
 

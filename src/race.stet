@@ -50,6 +50,14 @@ pub fn run(
   claim before exec.start(_, options) { options.group == :tree(0s) }
   claim before Children<Int>.add(_, _, _, _, stop) { stop.after_kill == forever }
 
+  // The winner is the cheapest of the feasible candidates that were read.
+  claim solver_output.none_read_is_better(result.winner, instance)
+  claim if result.winner is some(winner) {
+    winner.plan.can_be_driven(instance) and winner.was_offered(instance)
+  }
+
+  claim before Leaderboard.offer(_, routes, _) { solver_output.was_just_read(routes) }
+
   var race = Race {
     started: Clock.monotonic(),
     board: Leaderboard.new(instance),
@@ -101,11 +109,17 @@ fn Race.follow(edit self, may_leave_early: Bool) {
     solver.ending == (old @solvers)[index].ending or has_exited(index)
   }
 
+  claim solver_output.has_kept_up(old @board, @board)
+
   while @solvers.any(solver => solver.ending is none) {
+    invariant solver_output.has_kept_up(old @board, @board)
+
     if not tasks.yield_now() and may_leave_early { return }
     @processes.wait()
     elapsed = @elapsed()
     while @processes.next() is some(event) {
+      invariant solver_output.has_kept_up(old @board, @board)
+
       match take event {
         :output(index, chunk) => @read(index, chunk, is_last: false, elapsed)
         :exited(index, ending) => {

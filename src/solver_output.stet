@@ -2,7 +2,7 @@
 import json { Json }
 import streams
 import ./fleet { Instance }
-import ./leaderboard { Leaderboard, Offer, Origin }
+import ./leaderboard { Leaderboard, Offer, Origin, Winner }
 import ./verifier { Route }
 
 // Any other field is ignored, including a solver's own idea of the cost.
@@ -35,11 +35,32 @@ pub spec fn proposes(line: [u8], routes: [Route]) -> Bool {
 }
 
 // Every candidate on the lines that have been read is among these offers.
-pub spec fn includes_all_read(offers: [Offer]) -> Bool {
+spec fn includes_all_read(offers: [Offer]) -> Bool {
   every next_line(lines, _, _) returned has_line {
     every routes: List<Route> {
       if has_line and proposes(lines.line(), routes) {
         any offer in offers { offer.routes == routes }
+      }
+    }
+  }
+}
+
+// The board has kept what it had, has been offered every candidate that has been read since, and
+// has only changed its answer for one that was offered.
+pub spec fn has_kept_up(earlier: Leaderboard, board: Leaderboard) -> Bool {
+  board.instance == earlier.instance
+    and (every offer in earlier.offered { board.offered.has(offer) })
+    and includes_all_read(board.offered)
+    and (board.best == earlier.best
+      or board.best is some(kept) and kept.was_offered(board.instance))
+}
+
+// No line that has been read has feasible routes that are cheaper than this, or than no answer.
+pub spec fn none_read_is_better(best: Winner?, instance: Instance) -> Bool {
+  every next_line(lines, _, _) returned has_line {
+    every routes: List<Route> {
+      if has_line and proposes(lines.line(), routes) {
+        leaderboard.is_no_worse(best, instance, routes)
       }
     }
   }
@@ -64,16 +85,14 @@ pub fn SolverOutput.read(
   claim last next_line(_, _, is_last) returned false
 
   // Every candidate is offered, and nothing else is.
-  claim includes_all_read(board.offered)
+  claim has_kept_up(old board, board)
   claim before Leaderboard.offer(_, routes, credited) {
     was_just_read(routes) and credited == origin
   }
 
-  // The board keeps what it had.
-  claim board.instance == old board.instance
-  claim every offer in old board.offered { board.offered.has(offer) }
-
   loop {
+    invariant has_kept_up(old board, board)
+
     has_line = next_line(edit @lines, edit chunk, is_last) catch _ {
       @reject("it's too long to be a candidate")
       continue
