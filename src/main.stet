@@ -11,7 +11,7 @@ import ./race
 import ./solver_output
 import ./summary
 
-// The race is the one that was asked for, and its solvers get the text that the instance came from.
+// The race is the one that was asked for, and is given the text that its instance came from.
 claim before race.run(instance, source, programs, deadline) {
   fleet.parse(source) returned instance and any cli.read<Options> returned options {
     io.read(options.instance.path()) returned source

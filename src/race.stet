@@ -28,6 +28,20 @@ pub spec fn has_exited(index: Int) -> Bool {
   any Children<Int>.next returned event { event is some(:exited(key, _)) and key == index }
 }
 
+// The latest event is from the solver that this names, and the time was read after waiting for it.
+spec fn is_current(origin: Origin, programs: [cli.Setting]) -> Bool {
+  last Children<Int>.next returned some(:output(index, _) | :exited(index, _))
+    and programs.get(index) is some(program)
+    and origin.solver == program.text()
+    and last Race.elapsed returned origin.elapsed
+    and after Children<Int>.wait returned _ { Race.elapsed called }
+}
+
+// Each chunk of output and each exit so far has been followed by a read.
+spec fn is_all_read() -> Bool {
+  after Children<Int>.next returned some(:output(_, _) | :exited(_, _)) { SolverOutput.read called }
+}
+
 // Races the programs until they've all finished, the deadline has passed or the task is canceled.
 // However the race ends, every solver has exited when this returns. `source` is the text that the
 // instance was read from.
@@ -37,16 +51,21 @@ pub fn run(
   programs: [cli.Setting],
   deadline: Duration,
 ) -> Outcome {
-  // Each program is started once, under its index, and is stopped and has exited by the end.
+  // Each program is started once, and is known by its index.
   claim exec.start.calls.size == programs.size and Children<Int>.add.calls.size == programs.size
+  claim before exec.start(command, _) {
+    programs.get(exec.start.calls.size) is some(program)
+      and identical(command, command_for(program))
+  }
+
   claim before Children<Int>.add(_, index, started, _, _) {
     index == Children<Int>.add.calls.size and last exec.start returned started
   }
 
+  // Each is stopped and has exited by the end. With these options, an exit is only reported once
+  // the solver and all that it started are gone.
   claim every index in 0..programs.size { Children<Int>.stop(key: index) called }
   claim every index in 0..programs.size { has_exited(index) }
-
-  // An exit is only reported once the solver and all that it started are gone.
   claim before exec.start(_, options) { options.group == :tree(0s) }
   claim before Children<Int>.add(_, _, _, _, stop) { stop.after_kill == forever }
 
@@ -56,7 +75,14 @@ pub fn run(
     winner.plan.can_be_driven(instance) and winner.was_offered(instance)
   }
 
-  claim before Leaderboard.offer(_, routes, _) { solver_output.was_just_read(routes) }
+  // A candidate is credited to the solver that it came from, at a time that counts from the start.
+  claim before Leaderboard.offer(_, routes, origin) {
+    solver_output.was_just_read(routes) and is_current(origin, programs)
+  }
+
+  claim before Race.elapsed(timed) {
+    Clock.monotonic.calls.first() is some(first) and first.result == timed.started
+  }
 
   var race = Race {
     started: Clock.monotonic(),
@@ -74,7 +100,13 @@ pub fn run(
   Outcome { winner: race.board.best, solvers: race.solvers.map(solver => solver.report()) }
 }
 
-fn Race.elapsed(self) -> Duration { Clock.monotonic() - @started }
+fn Race.elapsed(self) -> Duration {
+  claim last Clock.monotonic returned now and result == now - @started
+
+  Clock.monotonic() - @started
+}
+
+fn command_for(program: cli.Setting) -> exec.Command { "{program.setting()}" }
 
 // A solver gets the instance on its standard input, and not by name, so it sees the same bytes as
 // the verifier even if the file is changed during the race.
@@ -91,7 +123,7 @@ fn Race.start(edit self, program: cli.Setting, source: [u8]) {
   stop = exec.StopOptions { grace, after_kill: forever }
   index = @solvers.size
   @solvers.push(Solver { name: program.text(), output: SolverOutput.new(@board.instance) })
-  if not @processes.add(index, exec.start("{program.setting()}", options), stop: stop) {
+  if not @processes.add(index, exec.start(command_for(program), options), stop: stop) {
     panic("each solver has an index of its own")
   }
 
@@ -103,6 +135,7 @@ fn Race.start(edit self, program: cli.Setting, source: [u8]) {
 // Handles what the solvers do until they've all exited, or if it may leave early, until the task is
 // canceled or out of time.
 fn Race.follow(edit self, may_leave_early: Bool) {
+  // A solver only gets an ending from its exit.
   claim @solvers.size == old @solvers.size
   claim may_leave_early or every solver in @solvers { solver.ending is not none }
   claim every index, solver in @solvers {
@@ -110,6 +143,17 @@ fn Race.follow(edit self, may_leave_early: Bool) {
   }
 
   claim solver_output.has_kept_up(old @board, @board)
+
+  // All that a solver prints is read as it came, and its exit ends its last line.
+  claim is_all_read()
+  claim before Children<Int>.next { is_all_read() }
+  claim before SolverOutput.read(_, chunk, is_last, _, _) {
+    last Children<Int>.next returned some(event) and match event {
+      :output(_, printed) => chunk == printed and not is_last
+      :exited(_, _) => chunk.is_empty() and is_last
+      :error(_, _) | :writable(_) => false
+    }
+  }
 
   while @solvers.any(solver => solver.ending is none) {
     invariant solver_output.has_kept_up(old @board, @board)
@@ -133,6 +177,11 @@ fn Race.follow(edit self, may_leave_early: Bool) {
 }
 
 fn Race.read(edit self, index: Int, take chunk: List<u8>, is_last: Bool, elapsed: Duration) {
+  // One solver's output never gets into another's lines.
+  claim @solvers.size == old @solvers.size and every other, solver in @solvers {
+    other == index or identical(solver, (old @solvers)[other])
+  }
+
   edit solver = @solvers[index]
   solver.output.read(chunk, is_last, Origin { solver: solver.name, elapsed }, edit @board)
 }
