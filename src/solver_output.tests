@@ -20,6 +20,32 @@ test "output may be split anywhere, and needs no last newline" {
   }
 }
 
+table Line   | printed: Str              | cost: Int? | is_blank: Bool {
+  dear       | costs_97                  | 97         | false
+  cheap      | costs_92                  | 92         | false
+  infeasible | `{"routes": [[1, 2, 3]]}` | none       | false
+  unfinished | `{"routes": [[2, 3], [1`  | none       | false
+  doubled    | "{costs_92}{costs_92}"    | none       | false
+  empty      | ""                        | none       | true
+  spaces     | " \t"                     | none       | true
+}
+
+type ChunkSize = Int where 1 <= it <= 100
+
+test "every line counts once, however the output is cut up" (
+  lines: List<Line>,
+  chunk_size: ChunkSize,
+  uses_crlf: Bool,
+) {
+  printed = lines.map(line => line.printed).join(if uses_crlf { "\r\n" } else { "\n" })
+  (tally, cost) = read_all(printed.bytes.chunks(chunk_size).list())
+  costs = lines.filter_map(line => line.cost)
+  expect cost == costs.min() and tally.verified == costs.size
+  expect tally.rejected == lines.count(line => line.cost is none and not line.is_blank)
+  expect tally.first_rejection?.line_number
+    == lines.find_where(line => line.cost is none and not line.is_blank).map(index => index + 1)
+}
+
 test "a solver's own cost is ignored" {
   expect read_all([`{"cost": 1, "routes": [[1, 2], [3]]}`]) == (Tally { verified: 1 }, 97)
 }
@@ -33,6 +59,7 @@ test "a bad line is rejected, and the next one is still read" {
     `{"routes": [[1, 2], [99999999999999999999]]}`.bytes,
     `{"routes": [[1, 2, 3]]}`.bytes,
     `{"routes": null}`.bytes,
+    (`{"notes": ` + "[".repeat(500_000)).bytes,
   )
   (tally, cost) = read_all([bad, "\n{costs_97}\n"])
   expect tally.verified == 1 and tally.rejected == 1 and cost == 97
@@ -42,6 +69,19 @@ test "the first rejection is kept, with its line" {
   (tally, _) = read_all(["{costs_97}\n\n", `{"routes": [[1, 2]]}`, "\nnonsense\n"])
   expect tally.rejected == 2
   expect tally.first_rejection == Rejection { line_number: 3, reason: "customer 3 isn't visited" }
+}
+
+fn reason_for(routes: Str) -> Text {
+  "{read_all(["\{\"routes\": {routes}}"]).0.first_rejection?.reason else "none"}"
+}
+
+test reason_for {
+  "[[1], [2], [3]]"   => "it needs 3 trucks, and the fleet has 2"
+  "[[1, 2], [3], []]" => "it needs 3 trucks, and the fleet has 2"
+  "[[1, 2], [4]]"     => "there's no customer 4"
+  "[[1, 2], [3, 2]]"  => "customer 2 is visited twice"
+  "[[3], [1, 2]]"     => "truck 2 carries 10, and holds 6"
+  "[[2, 1], [3]]"     => "customer 1 is reached at 31, and closes at 30"
 }
 
 test "an overlong line is rejected once, and skipped" {
