@@ -20,6 +20,7 @@
 - A solver that can't start, or that fails, doesn't change the exit code. What it printed before it failed still counts.
 - A solver that's stopped before it has been sent the whole instance is killed at once, without its second of grace.
 - Processes that a solver leaves behind are killed when it exits. One that can't be killed, as under sudo, is given up on within 10 seconds, with a line on standard error.
+- A second Ctrl-C, 200 ms or more after the first signal, ends the command at once with no answer. If the command ends that way or is killed, its solvers are killed too.
 - `found_after_ms` is when the candidate was read, counted from when the solvers were started.
 - An instance with an unknown field is refused, since the field may be a constraint that wouldn't be checked. A candidate's unknown fields are ignored, including its own cost.
 - A blank line from a solver is skipped. Any other line that isn't a candidate counts as rejected. So does any line of over 1 MiB plus 64 bytes for each customer and truck, counting its line ending.

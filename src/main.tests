@@ -227,6 +227,31 @@ test "a signal ends the race early, and the best so far is still written after e
   })
 }
 
+test "a signal while the solvers are being stopped doesn't cut their grace short" {
+  with_tool(() => {
+    add_solver("last", [:sleep(60700ms), prints(costs_92), :sleep(1h)], ignores_signals: true)
+    process = start_command("town.json last --deadline 1m")
+    _ = tasks.sleep(60400ms)
+    signal: unix.SignalKind = each(:int, :term, :hup)
+    process.signal(signal)
+    expect process.wait_for_exit(2s) == signal.exit_code()
+    expect verdict(CommandResult { stdout: process.stdout() }) == "last 92 at 60s"
+    expect before Stdout.write_unbuffered(_, _) { Exec.wait returned :killed(9) }
+  })
+}
+
+test "a second Ctrl-C gives up on the answer" {
+  with_tool(() => {
+    add_solver("stubborn", [prints(costs_97), :sleep(1h)], ignores_signals: true)
+    process = start_command("town.json stubborn --deadline 1h")
+    _ = tasks.sleep(10s)
+    process.signal(:int)
+    _ = tasks.sleep(400ms)
+    process.signal(:int)
+    expect process.wait_for_exit(300ms) == 130 and process.stdout() == ""
+  })
+}
+
 test "an answer that can't be written is reported" {
   with_tool(() => {
     add_solver("only", [:sleep(1s), prints(costs_97)])

@@ -38,6 +38,13 @@ def finish(race, process_count, seconds_left):
     return json.loads(answer), summary
 
 
+def wait_until(condition):
+    give_up_at = time.monotonic() + SLACK_SECONDS
+    while not condition():
+        assert time.monotonic() < give_up_at
+        time.sleep(0.05)
+
+
 def write_instance(size):
     """Customers stand along a road, a minute apart. Each can be reached just in time."""
     places = range(size + 1)
@@ -83,6 +90,20 @@ def ctrl_c_is_noticed_during_a_flood():
     assert race.returncode == -signal.SIGINT and answer["cost"] == 6, (race.returncode, answer)
 
 
+def being_killed_leaves_no_solver_running():
+    write_instance(3)
+    Path("ready").unlink(missing_ok=True)
+    race = start([
+        solver("stubborn", "trap '' TERM; setsid sleep 60 & echo $! >> pids; touch ready; wait"),
+    ], deadline_seconds=60)
+    wait_until(lambda: os.path.exists("ready"))
+    race.kill()
+    race.wait()
+    pids = Path("pids").read_text().split()
+    assert len(pids) == 2, pids
+    wait_until(lambda: not any(os.path.exists(f"/proc/{pid}") for pid in pids))
+
+
 def a_solver_with_part_of_the_instance_is_killed_at_once():
     """It mustn't see its input end, or get the time to finish on the part that it has."""
     write_instance(1000)  # That's more than a pipe holds.
@@ -116,5 +137,6 @@ def a_large_instance_reaches_every_solver_that_reads_it():
 signal.signal(signal.SIGINT, signal.default_int_handler)
 misbehaving_solvers_are_all_stopped()
 ctrl_c_is_noticed_during_a_flood()
+being_killed_leaves_no_solver_running()
 a_solver_with_part_of_the_instance_is_killed_at_once()
 a_large_instance_reaches_every_solver_that_reads_it()
