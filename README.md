@@ -35,7 +35,7 @@ These are proved against the definitions in [src/rules.stet](src/rules.stet).
 - The verifier accepts a candidate exactly when it has no more routes than there are trucks, visits every customer once, meets every window and overloads no truck. The cost, loads and arrival times that it works out are right.
 - Every candidate on a line that's read from a solver is offered to the verifier, and nothing else is.
 - A candidate that fails verification never replaces the kept answer, and a tie goes to the earlier one.
-- The winner is one of the feasible candidates that were read, and none of them costs less. If there was one, there's a winner. A driver who keeps to its times can make every journey and finds every customer open.
+- The winner is one of the feasible candidates that were read, and none of them costs less. If a feasible candidate was read, there's always a winner. A driver who keeps to its times can make every journey and finds every customer open.
 - The winner is credited to the solver whose output it was read from, at the time when that output was picked up.
 - The written answer is JSON with that winner's cost, routes, solver and time. It's written at most once, and if there's a winner, the command tries to write it.
 - Before the answer is written, every solver on the command line has been told to stop, and has been reported to have exited or failed to start.
