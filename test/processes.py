@@ -35,6 +35,7 @@ def finish(race, process_count, seconds_left):
     race.wait()
     assert len(pids) == process_count and not left, (pids, left, summary)
     assert took < seconds_left + SLACK_SECONDS, took
+    assert answer, summary
     return json.loads(answer), summary
 
 
@@ -133,6 +134,14 @@ def a_large_instance_reaches_every_solver_that_reads_it():
     assert answer["trucks"][0]["stops"] == [{"customer": n, "arrival": n} for n in range(1, 2001)]
 
 
+def floods_do_not_keep_the_instance_from_another_solver():
+    write_instance(2000)
+    babblers = [solver("babbler", "exec yes")] * 10
+    race = start([solver("reader", "cmp - instance.json && cat best"), *babblers], 3)
+    answer, summary = finish(race, process_count=11, seconds_left=3)
+    assert (answer["solver"], answer["cost"]) == ("./reader", 4000), summary
+
+
 # A shell has its background jobs ignore SIGINT, and the program would inherit that.
 signal.signal(signal.SIGINT, signal.default_int_handler)
 misbehaving_solvers_are_all_stopped()
@@ -140,3 +149,4 @@ ctrl_c_is_noticed_during_a_flood()
 being_killed_leaves_no_solver_running()
 a_solver_with_part_of_the_instance_is_killed_at_once()
 a_large_instance_reaches_every_solver_that_reads_it()
+floods_do_not_keep_the_instance_from_another_solver()
