@@ -94,21 +94,23 @@ test "a candidate that's printed while its solver is being stopped counts" {
   })
 }
 
-test "a solver that hasn't been sent the whole instance is killed without its grace" {
+test "a solver gets its grace, however large the instance and however much of it was read" {
   with_tool(() => {
-    write_file("large.json", town_json + " ".repeat(2_000_000))  // It's more than a pipe holds.
-    Exec.register("deaf", Script { steps: [prints(costs_97), :sleep(1h)], ignores_signals: true })
+    write_file("padded.json", town_json + " ".repeat(each(0, 2_000_000)))  // A pipe holds less.
+    reading: List<ScriptStep> = each([], [:read_until("travel")], [:read_to_end])
+    steps = reading + [prints(costs_97), :sleep(60300ms), prints(costs_92), :sleep(1h)]
+    Exec.register("last", Script { steps, ignores_signals: true })
     add_solver("reader", [:sleep(1h)])
 
     // Either the deadline or Ctrl-C stops the race after a minute.
     is_interrupted = each(false, true)
-    process = start_command("large.json deaf reader -d {if is_interrupted { 1h } else { 1m }}")
+    process = start_command("padded.json last reader -d {if is_interrupted { 1h } else { 1m }}")
     _ = tasks.sleep(1m)
     if is_interrupted { process.signal(:int) }
-    expect process.wait_for_exit(500ms) == if is_interrupted { 130 } else { 0 }
-    expect verdict(CommandResult { stdout: process.stdout() }) == "deaf 97 at 0s"
+    expect process.wait_for_exit(1500ms) == if is_interrupted { 130 } else { 0 }
+    expect verdict(CommandResult { stdout: process.stdout() }) == "last 92 at 60s"
     expect process.stderr().lines() == [
-      "deaf: 1 verified, 0 rejected, had to be killed",
+      "last: 2 verified, 0 rejected, had to be killed",
       "reader: 0 verified, 0 rejected, stopped",
     ]
     expect before Stdout.write_unbuffered(_, _) {

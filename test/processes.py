@@ -105,18 +105,18 @@ def being_killed_leaves_no_solver_running():
     wait_until(lambda: not any(os.path.exists(f"/proc/{pid}") for pid in pids))
 
 
-def a_solver_with_part_of_the_instance_is_killed_at_once():
-    """It mustn't see its input end, or get the time to finish on the part that it has."""
+def a_solver_that_has_not_read_the_instance_gets_its_grace():
+    """It mustn't be left with only a part of the instance, either."""
     write_instance(1000)  # That's more than a pipe holds.
     race = start([
-        solver("slow", "trap 'cat > /dev/null; cat best; exit' TERM; "
-                       "head -c 10 > /dev/null; cat worse; sleep 60 & wait"),
+        solver("slow", "trap 'cmp - instance.json && cat best; exit' TERM; "
+                       "cat worse; sleep 60 & wait"),
         solver("reader", "trap exit TERM; cat > /dev/null; sleep 60 & wait"),
     ], deadline_seconds=3)
     answer, summary = finish(race, process_count=2, seconds_left=3)
-    assert race.returncode == 0 and (answer["solver"], answer["cost"]) == ("./slow", 2002), summary
+    assert race.returncode == 0 and (answer["solver"], answer["cost"]) == ("./slow", 2000), summary
     assert summary.splitlines() == [
-        "./slow: 1 verified, 0 rejected, had to be killed",
+        "./slow: 2 verified, 0 rejected, stopped",
         "./reader: 0 verified, 0 rejected, stopped",
     ], summary
 
@@ -147,6 +147,6 @@ signal.signal(signal.SIGINT, signal.default_int_handler)
 misbehaving_solvers_are_all_stopped()
 ctrl_c_is_noticed_during_a_flood()
 being_killed_leaves_no_solver_running()
-a_solver_with_part_of_the_instance_is_killed_at_once()
+a_solver_that_has_not_read_the_instance_gets_its_grace()
 a_large_instance_reaches_every_solver_that_reads_it()
 floods_do_not_keep_the_instance_from_another_solver()
