@@ -2,6 +2,7 @@
 import children { Children }
 import cli
 import exec
+import io
 import tasks
 import ./fleet { Instance }
 import ./leaderboard { Leaderboard, Origin, Winner }
@@ -60,6 +61,13 @@ pub fn run(
 
   claim before Children<Int>.add(_, index, started, _, _) {
     index == Children<Int>.add.calls.size and last exec.start returned started
+  }
+
+  // Each has the whole instance before it starts, so its input never has to wait for the race.
+  claim before exec.start(_, options) {
+    options.input is :file(path, :read)
+      and last io.save(path, saved, _) returned _
+      and saved == source
   }
 
   // Each is stopped and has exited by the end. With these options, an exit is only reported once
