@@ -13,7 +13,7 @@ The answer is one line of JSON on standard output, shown wrapped here. `cost` is
 
 Standard error then says how each solver ended, how many of its candidates were verified and rejected, and why the first was rejected.
 
-The exit code is 0 for an answer, 1 if no candidate was feasible, 2 for a bad command line or instance, and 3 if the answer couldn't be written. Ctrl-C, SIGTERM and SIGHUP end the race early: the best answer so far is still written, and the command then ends by that signal. A second Ctrl-C gives up on the answer.
+The exit code is 0 for an answer, 1 if no candidate was feasible, 2 for a bad command line or instance or if a temporary copy of it can't be made, and 3 if the answer couldn't be written. Ctrl-C, SIGTERM and SIGHUP end the race early: the best answer so far is still written, and the command then ends by that signal. A second Ctrl-C gives up on the answer.
 
 ## The instance
 [examples/town.json](examples/town.json) has every field. Numbers are whole, from 0 to 4,294,967,295, in any units.
@@ -33,6 +33,7 @@ At the deadline it gets SIGTERM, and a second later it's killed, along with ever
 These are proved against the definitions in [src/rules.stet](src/rules.stet).
 
 - The verifier accepts a candidate exactly when it has no more routes than there are trucks, visits every customer once, meets every window and overloads no truck. The cost, loads and arrival times that it works out are right.
+- Before a solver starts, the whole instance has been saved in the file that is its standard input.
 - Every candidate on a line that's read from a solver is offered to the verifier, and nothing else is.
 - A candidate that fails verification never replaces the kept answer, and a tie goes to the earlier one.
 - The winner is one of the feasible candidates that were read, and none of them costs less. If a feasible candidate was read, there's always a winner. A driver who keeps to its times can make every journey and finds every customer open.
@@ -47,6 +48,6 @@ These are proved against the definitions in [src/rules.stet](src/rules.stet).
 - **Ending.** It isn't proved that the race ends, or that nothing panics. Indexes and arithmetic that the compiler can't show to be safe are checked at run time.
 
 ## What's only tested
-Parsing the instance and sending it to the solvers, the names of the JSON fields, the limit on a line's length, the deadline, the second of grace, signals, the particular exit codes and the summary. The tests use fake solvers on a simulated clock, and real processes that crash, hang, flood their output, leave others behind or don't read their input. One runs the example at the top of this page.
+Parsing the instance, the names of the JSON fields, the limit on a line's length, the deadline, the second of grace, signals, the particular exit codes and the summary. The tests use fake solvers on a simulated clock, and real processes that crash, hang, flood their output, leave others behind or don't read their input. One runs the example at the top of this page.
 
-The largest instance in the tests has 2,000 customers. In one run by hand, 10,000 customers (480 MB) and four trivial solvers took 3 seconds and 3 GB, since each solver is sent its own copy.
+The largest instance in the tests has 2,000 customers. In one run by hand, 10,000 customers (480 MB) and four trivial solvers took 3 seconds and 1.4 GB, besides the temporary copy.

@@ -81,7 +81,9 @@ fn main() -> u8 {
   // A signal only brings the deadline forward. The race limits how long stopping takes.
   (outcome, received) = sockets.until_signal([:int, :term, :hup], grace: forever, () => {
     race.run(instance, source, options.solvers, options.deadline)
-  })
+  }) catch e {
+    return io.report(2, "portfolio: couldn't copy the instance for the solvers: {e}")
+  }
 
   exit_code = write_answer(outcome.winner)
   for solver in outcome.solvers { summary.log(solver) }

@@ -45,15 +45,18 @@ spec fn is_all_read() -> Bool {
 
 // Races the programs until they've all finished, the deadline has passed or the task is canceled.
 // However the race ends, every solver has exited when this returns. `source` is the text that the
-// instance was read from.
+// instance was read from. It only fails if that can't be copied for the solvers.
 pub fn run(
   take instance: Instance,
   source: [u8],
   programs: [cli.Setting],
   deadline: Duration,
 ) -> Outcome {
+  claim if fails { exec.start never called }
+
   // Each program is started once, and is known by its index.
-  claim exec.start.calls.size == programs.size and Children<Int>.add.calls.size == programs.size
+  claim fails or exec.start.calls.size == programs.size
+  claim fails or Children<Int>.add.calls.size == programs.size
   claim before exec.start(command, _) {
     programs.get(exec.start.calls.size) is some(program)
       and identical(command, command_for(program))
@@ -72,14 +75,14 @@ pub fn run(
 
   // Each is stopped and has exited by the end. With these options, an exit is only reported once
   // the solver and all that it started are gone.
-  claim every index in 0..programs.size { Children<Int>.stop(key: index) called }
-  claim every index in 0..programs.size { has_exited(index) }
+  claim fails or every index in 0..programs.size { Children<Int>.stop(key: index) called }
+  claim fails or every index in 0..programs.size { has_exited(index) }
   claim before exec.start(_, options) { options.group == :tree(0s) }
   claim before Children<Int>.add(_, _, _, _, stop) { stop.after_kill == forever }
 
   // The winner is the cheapest of the feasible candidates that were read.
-  claim solver_output.none_read_is_better(result.winner, instance)
-  claim if result.winner is some(winner) {
+  claim fails or solver_output.none_read_is_better(result.winner, instance)
+  claim if succeeds and result.winner is some(winner) {
     winner.plan.can_be_driven(instance) and winner.was_offered(instance)
   }
 
@@ -92,13 +95,7 @@ pub fn run(
     Clock.monotonic.calls.first() is some(first) and first.result == timed.started
   }
 
-  var race = Race {
-    started: Clock.monotonic(),
-    board: Leaderboard.new(instance),
-    processes: Children<Int>.new(max_queued_bytes: source.size),
-  }
-
-  for program in programs { race.start(program, source) }
+  var race = Race.begin(instance, source, programs)
   tasks.limit_waits(deadline - race.elapsed(), () => race.follow(may_leave_early: true))
 
   // `stop_all` would drop the candidates that haven't been read yet.
@@ -106,6 +103,23 @@ pub fn run(
   tasks.uncanceled(forever, () => race.follow(may_leave_early: false))
 
   Outcome { winner: race.board.best, solvers: race.solvers.map(solver => solver.report()) }
+}
+
+// The solvers read a copy of the instance, so they see the same bytes as the verifier even if its
+// file is changed. They hold the copy open, so it's removed as soon as they've started.
+fn Race.begin(take instance: Instance, source: [u8], programs: [cli.Setting]) -> Race {
+  io.with_temp_folder(folder => {
+    input: Path = "{folder}/instance.json"
+    io.save(input, source, durable: false)
+    var race = Race {
+      started: Clock.monotonic(),
+      board: Leaderboard.new(instance),
+      processes: Children<Int>.new(max_queued_bytes: 0),
+    }
+
+    for program in programs { race.start(program, input) }
+    race
+  })
 }
 
 fn Race.elapsed(self) -> Duration {
@@ -116,11 +130,9 @@ fn Race.elapsed(self) -> Duration {
 
 fn command_for(program: cli.Setting) -> exec.Command { "{program.setting()}" }
 
-// A solver gets the instance on its standard input, and not by name, so it sees the same bytes as
-// the verifier even if the file is changed during the race.
-fn Race.start(edit self, program: cli.Setting, source: [u8]) {
+fn Race.start(edit self, program: cli.Setting, input: Path) {
   options = exec.Start {
-    input: :pipe,
+    input: :file(input, :read),
     output: :pipe,
     error: :inherit,
     group: :tree(0s),  // A solver only counts as exited once all that it started has too.
@@ -134,10 +146,6 @@ fn Race.start(edit self, program: cli.Setting, source: [u8]) {
   if not @processes.add(index, exec.start(command_for(program), options), stop: stop) {
     panic("each solver has an index of its own")
   }
-
-  // Nothing is queued yet, so this is only refused if the solver didn't start. Its exit says why.
-  _ = @processes.send(index, source)
-  @processes.close(index)
 }
 
 // Handles what the solvers do until they've all exited, or if it may leave early, until the task is

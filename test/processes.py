@@ -21,7 +21,8 @@ def solver(name, script):
 def start(solvers, deadline_seconds):
     Path("pids").write_text("")
     command = [os.environ["PROGRAM"], "instance.json", *solvers, f"--deadline={deadline_seconds}s"]
-    return subprocess.Popen(command, stdout=subprocess.PIPE, stderr=subprocess.PIPE, text=True)
+    return subprocess.Popen(command, stdout=subprocess.PIPE, stderr=subprocess.PIPE, text=True,
+                            env={**os.environ, "TMPDIR": os.path.abspath("temp")})
 
 
 def finish(race, process_count, seconds_left):
@@ -91,13 +92,13 @@ def ctrl_c_is_noticed_during_a_flood():
     assert race.returncode == -signal.SIGINT and answer["cost"] == 6, (race.returncode, answer)
 
 
-def being_killed_leaves_no_solver_running():
+def being_killed_leaves_nothing_behind():
     write_instance(3)
     Path("ready").unlink(missing_ok=True)
     race = start([
         solver("stubborn", "trap '' TERM; setsid sleep 60 & echo $! >> pids; touch ready; wait"),
     ], deadline_seconds=60)
-    wait_until(lambda: os.path.exists("ready"))
+    wait_until(lambda: os.path.exists("ready") and not os.listdir("temp"))
     race.kill()
     race.wait()
     pids = Path("pids").read_text().split()
@@ -144,9 +145,10 @@ def floods_do_not_keep_the_instance_from_another_solver():
 
 # A shell has its background jobs ignore SIGINT, and the program would inherit that.
 signal.signal(signal.SIGINT, signal.default_int_handler)
+os.mkdir("temp")
 misbehaving_solvers_are_all_stopped()
 ctrl_c_is_noticed_during_a_flood()
-being_killed_leaves_no_solver_running()
+being_killed_leaves_nothing_behind()
 a_solver_that_has_not_read_the_instance_gets_its_grace()
 a_large_instance_reaches_every_solver_that_reads_it()
 floods_do_not_keep_the_instance_from_another_solver()

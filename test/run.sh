@@ -43,6 +43,16 @@ expect_exit 0 "$PROGRAM" town.json ./reader --deadline 1h
 expect_text out '"solver":"./reader"'
 expect_text out '"cost":97'
 
+# It gets the instance that was parsed, whatever happens to the file and whoever else reads it.
+cp town.json changing.json
+solver vandal 'cat > /dev/null; echo "{}" > changing.json; touch changed'
+solver patient 'until [ -e changed ]; do sleep 0.1; done; exec ./reader'
+expect_exit 0 "$PROGRAM" changing.json ./vandal ./patient --deadline 1m
+
+# With nowhere to put the solvers' copy, there's no race.
+expect_exit 2 env TMPDIR="$PWD/town.json" "$PROGRAM" town.json ./reader --deadline 1h
+expect_text err "couldn't copy the instance for the solvers"
+
 solver cheat 'echo "{\"routes\": [[1, 2, 3]]}"'
 expect_exit 1 "$PROGRAM" town.json ./cheat ./missing --deadline 1h
 [ ! -s out ]
