@@ -49,6 +49,10 @@ solver vandal 'cat > /dev/null; echo "{}" > changing.json; touch changed'
 solver patient 'until [ -e changed ]; do sleep 0.1; done; exec ./reader'
 expect_exit 0 "$PROGRAM" changing.json ./vandal ./patient --deadline 1m
 
+# A byte-order mark, which some editors add, is no part of the instance.
+{ printf '\357\273\277'; cat town.json; } > marked.json
+expect_exit 0 "$PROGRAM" marked.json ./reader --deadline 1h
+
 # With nowhere to put the solvers' copy, there's no race.
 expect_exit 2 env TMPDIR="$PWD/town.json" "$PROGRAM" town.json ./reader --deadline 1h
 expect_text err "couldn't copy the instance for the solvers"
