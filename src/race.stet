@@ -3,6 +3,7 @@ import children { Children }
 import cli
 import exec
 import io
+import json
 import tasks
 import ./fleet { Instance }
 import ./leaderboard { Leaderboard, Origin, Winner }
@@ -70,7 +71,7 @@ pub fn run(
   claim before exec.start(_, options) {
     options.input is :file(path, :read)
       and last io.save(path, saved, _) returned _
-      and saved == source
+      and saved == json.unmarked(source)
   }
 
   // Each is stopped and has exited by the end. With these options, an exit is only reported once
