@@ -18,7 +18,7 @@
 ## Other rules
 - The race ends before the deadline if every solver has exited.
 - A solver that can't start, or that fails, doesn't change the exit code. What it printed before it failed still counts.
-- A solver's standard input is a file: one private copy of the instance in `$TMPDIR` or /tmp, which is removed once the solvers have started.
+- A solver's standard input is a file: one private copy of the instance in `$TMPDIR` or /tmp, which is removed once the solvers have started. A leading byte-order mark is left out.
 - Processes that a solver leaves behind are killed when it exits. One that can't be killed, as under sudo, is given up on within 10 seconds, with a line on standard error.
 - A second Ctrl-C, 200 ms or more after the first signal, ends the command at once with no answer. If the command ends that way or is killed, its solvers are killed too.
 - `found_after_ms` is when the candidate was read, counted from when the solvers were started.

@@ -12,6 +12,9 @@ import ./solver_output { SolverOutput, Tally }
 // How long a solver has to print its last candidate and exit, between SIGTERM and SIGKILL.
 const grace = 1s
 
+// The instance's parser skips this, but a solver's may not.
+const byte_order_mark = "\u{feff}"
+
 pub data SolverReport { name: Text, tally: Tally, ending: exec.RunResult }
 
 pub data Outcome { winner: Winner?, solvers: List<SolverReport> }
@@ -111,7 +114,7 @@ pub fn run(
 fn Race.begin(take instance: Instance, source: [u8], programs: [cli.Setting]) -> Race {
   io.with_temp_folder(folder => {
     input: Path = "{folder}/instance.json"
-    io.save(input, source, durable: false)
+    io.save(input, source.strip_prefix(byte_order_mark) else source, durable: false)
     var race = Race {
       started: Clock.monotonic(),
       board: Leaderboard.new(instance),
