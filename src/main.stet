@@ -39,6 +39,7 @@ claim before io.write_stdout(output) {
 
 claim never uses programs except [race.run]
 claim never uses Stdout except [io.write_stdout, cli.read, cli.report]  // cli prints the help.
+claim never uses files except [files.read, race.Race.begin]
 
 // Races route solvers on a fleet instance, and prints the best verified routes.
 data Options {

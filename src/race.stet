@@ -77,6 +77,9 @@ pub fn run(
       and saved == json.unmarked(source)
   }
 
+  // What a solver prints comes to the race, and can't get into the answer unverified.
+  claim before exec.start(_, options) { options.output is :pipe }
+
   // Each is stopped and has exited by the end. With these options, an exit is only reported once
   // the solver and all that it started are gone.
   claim fails or every index in 0..programs.size { Children<Int>.stop(key: index) called }

@@ -57,6 +57,12 @@ expect_exit 0 "$PROGRAM" marked.json ./reader --deadline 1h
 expect_exit 2 env TMPDIR="$PWD/town.json" "$PROGRAM" town.json ./reader --deadline 1h
 expect_text err "couldn't copy the instance for the solvers"
 
+# What a solver says on its standard error is passed through, and isn't a candidate.
+solver chatty 'echo "$COSTS_92" >&2; echo "$COSTS_97"'
+expect_exit 0 "$PROGRAM" town.json ./chatty --deadline 1h
+expect_text out '"cost":97'
+expect_text err "$COSTS_92"
+
 solver cheat 'echo "{\"routes\": [[1, 2, 3]]}"'
 expect_exit 1 "$PROGRAM" town.json ./cheat ./missing --deadline 1h
 [ ! -s out ]
