@@ -192,6 +192,7 @@ test "the winner is the first to print the lowest feasible cost by the deadline"
 }
 
 test "when solvers print at the same moment, the cheapest wins in any order" {
+  sim.set_max_delay(20ms)  // A program that's paused for seconds can't read on time.
   with_tool(() => {
     add_solver("dear", [:stdout(costs_97[..9]), :sleep(5s), prints(costs_97[9..]), :sleep(1h)])
     add_solver("cheap", [:stdout(costs_92[..14]), :sleep(5s), prints(costs_92[14..])])
