@@ -5,6 +5,9 @@
 - **Does a candidate count if it arrives while its solver is being stopped?** It's taken to, since the spec has every candidate checked, and many solvers print their best when they're told to stop. So a winner's time can be a little past the deadline.
 - **Is the deadline a time of day?** It's taken to be a length of time, counted from when the solvers are started.
 - **Are there unloading times, depot hours or second trips?** The spec names none, so there are none. Each truck leaves once, at time 0, and may come back at any time. Unloading time can be added to a customer's row of the matrix.
+- **Should the answer be withheld if a solver's process may still be running?** It's written anyway, which bends rule 6 in two cases: a process that can't be killed, and a solver's other processes once its `stet-exec` helper has been killed. The alternative is to fail, and lose the routes.
+- **Should a second Ctrl-C lose the answer?** It does, even after hours of racing. The alternative is to ignore it, since stopping normally takes about a second, but then Ctrl-C couldn't end a stop that's stuck.
+- **Should a candidate with `NaN` or `Infinity` in another field count?** It's rejected, since that isn't JSON, though Python writes it for a bound or a gap that isn't known yet. The alternative is to accept those words.
 
 ## Rules that must always hold
 1. Every customer is visited exactly once.
@@ -19,6 +22,8 @@
 - The race ends before the deadline if every solver has exited.
 - A solver that can't start, or that fails, doesn't change the exit code. What it printed before it failed still counts.
 - A solver's standard input is a file: one private copy of the instance in `$TMPDIR` or /tmp, which is removed once the solvers have started. A leading byte-order mark is left out.
+- SIGTERM goes to the solver's process group. A process in another group, such as one that a wrapper script runs under `timeout` without `exec`, is only killed.
+- A solver that uses the terminal, as to ask for a password, is stopped.
 - Processes that a solver leaves behind are killed when it exits. One that can't be killed, as under sudo, is given up on within 10 seconds, with a line on standard error.
 - A second Ctrl-C, 200 ms or more after the first signal, ends the command at once with no answer. If the command ends that way or is killed, its solvers are killed too.
 - `found_after_ms` is when the candidate was read, counted from when the solvers were started.

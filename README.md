@@ -13,7 +13,7 @@ The answer is one line of JSON on standard output, shown wrapped here. `cost` is
 
 Standard error then says how each solver ended, how many of its candidates were verified and rejected, and why the first was rejected.
 
-The exit code is 0 for an answer, 1 if no candidate was feasible, 2 for a bad command line or instance or if a temporary copy of it can't be made, and 3 if the answer couldn't be written. Ctrl-C, SIGTERM and SIGHUP end the race early: the best answer so far is still written, and the command then ends by that signal. A second Ctrl-C gives up on the answer.
+The exit code is 0 for an answer, 1 if no candidate was feasible, 2 for a bad command line or instance or if a temporary copy of it can't be made, and 3 if the answer couldn't be written. Ctrl-C, SIGTERM and SIGHUP end the race early: the best answer so far is still written, and the command then ends by that signal. A second Ctrl-C gives up on the answer, and so does any of those signals while the answer is being written.
 
 ## The instance
 [examples/town.json](examples/town.json) has every field. Numbers are whole, from 0 to 4,294,967,295, in any units.
@@ -42,12 +42,12 @@ These are proved against the definitions in [src/rules.stet](src/rules.stet).
 - Before the answer is written, every solver on the command line has been told to stop, and has been reported to have exited or failed to start.
 
 ### Where the proofs stop
-- **Lines.** Every piece of a solver's output is proved to reach that solver's line reader. Splitting it into lines, and dropping those that are too long, is only tested.
-- **Exits.** The reports come from Stet's `children` library. That a process is really gone by then is only tested. A process that a solver leaves behind and that can't be killed, as under sudo, may outlive the answer.
+- **Lines.** Every piece of a solver's output is proved to reach the code that splits that solver's lines. That this code loses none of it, splits it rightly and drops only lines that are too long is only tested.
+- **Exits.** The reports come from Stet's `children` library. That a process is really gone by then is only tested. A process that a solver leaves behind and that can't be killed, as under sudo, may outlive the answer. So may a solver's other processes if something kills `stet-exec`, the helper that watches them.
 - **The instance.** The proofs are about the instance as it was parsed from the named file.
-- **Ending.** It isn't proved that the race ends, or that nothing panics. Indexes and arithmetic that the compiler can't show to be safe are checked at run time.
+- **Ending.** It isn't proved that the race ends, or that the command doesn't panic or quit before it writes the answer. Indexes and arithmetic that the compiler can't show to be safe are checked at run time.
 
 ## What's only tested
-Parsing the instance, the names of the JSON fields, the limit on a line's length, the deadline, the second of grace, signals, the particular exit codes and the summary. The tests use fake solvers on a simulated clock, and real processes that crash, hang, flood their output, leave others behind or don't read their input. One runs the example at the top of this page.
+Parsing the instance, the names of the JSON fields, the limit on a line's length, the removal of the temporary copy, the deadline, the second of grace, signals, the particular exit codes and the summary. The tests use fake solvers on a simulated clock, and real processes that crash, hang, flood their output, leave others behind or don't read their input. One runs the example at the top of this page.
 
 The largest instance in the tests has 2,000 customers. In one run by hand, 10,000 customers (480 MB) and four trivial solvers took 3 seconds and 1.4 GB, besides the temporary copy.

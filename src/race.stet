@@ -121,7 +121,7 @@ fn Race.begin(take instance: Instance, source: [u8], programs: [cli.Setting]) ->
     var race = Race {
       started: Clock.monotonic(),
       board: Leaderboard.new(instance),
-      processes: Children<Int>.new(max_queued_bytes: 0),
+      processes: Children<Int>.new(max_queued_bytes: 0),  // Nothing is sent to them.
     }
 
     for program in programs { race.start(program, input) }

@@ -80,7 +80,7 @@ pub fn SolverOutput.read(
   origin: Origin,
   edit board: Leaderboard,
 ) {
-  // The reader is given the whole chunk, and is asked for lines until it has no more.
+  // The first request for a line has the whole chunk, and they go on until there are no more.
   claim before next_line(_, unread, _) { next_line called or unread == chunk }
   claim last next_line(_, _, is_last) returned false
 
