@@ -1,11 +1,6 @@
 # Notes
 
 ## Open questions about the spec
-- **What is a candidate's cost?** The spec doesn't say. It's taken to be the total travel time of all trucks, with the drive back to the depot and without waits.
-- **Does a candidate count if it arrives while its solver is being stopped?** It's taken to, since the spec has every candidate checked, and many solvers print their best when they're told to stop. So a winner's time can be a little past the deadline.
-- **Is the deadline a time of day?** It's taken to be a length of time, counted from when the solvers are started.
-- **Are there unloading times, depot hours or second trips?** The spec names none, so there are none. Each truck leaves once, at time 0, and may come back at any time. Unloading time can be added to a customer's row of the matrix.
-- **Should the answer be withheld if a solver's process may still be running?** It's written anyway, which bends rule 6 in two cases: a process that can't be killed, and a solver's other processes once its `stet-exec` helper has been killed. The alternative is to fail, and lose the routes.
 - **Should a second Ctrl-C lose the answer?** It does, even after hours of racing. The alternative is to ignore it, since stopping normally takes about a second, but then Ctrl-C couldn't end a stop that's stuck.
 - **Should a candidate with `NaN` or `Infinity` in another field count?** It's rejected, since that isn't JSON, though Python writes it for a bound or a gap that isn't known yet. The alternative is to accept those words.
 
@@ -15,10 +10,14 @@
 3. No truck ever carries more than its capacity.
 4. A candidate that fails verification never replaces the kept answer.
 5. The kept answer never costs more than any earlier verified candidate.
-6. Every solver has been stopped and has exited before the final answer is written.
+6. Every solver has been stopped and has exited before the final answer is written. The routes matter more in two cases, where it's written anyway: a process that can't be killed, and a solver's other processes once its `stet-exec` helper has been killed.
 7. A solver that crashes, hangs or prints nonsense doesn't cost me the others' answers, or hold up the deadline.
 
 ## Other rules
+- A candidate's cost is the travel time of all trucks, with the drive back to the depot and without waits.
+- For now there are no unloading times, depot hours or second trips. Each truck leaves once, at time 0, and may come back at any time. Unloading time can be added to a customer's row of the matrix.
+- The deadline is a length of time, counted from when the solvers are started.
+- A candidate that's read during the second of grace counts, so a winner's time can be a little past the deadline.
 - The race ends before the deadline if every solver has exited.
 - A solver that can't start, or that fails, doesn't change the exit code. What it printed before it failed still counts.
 - A solver's standard input is a file: one private copy of the instance in `$TMPDIR` or /tmp, which is removed once the solvers have started. A leading byte-order mark is left out.
