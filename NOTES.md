@@ -21,9 +21,9 @@
 - The race ends before the deadline if every solver has exited.
 - A solver that can't start, or that fails, doesn't change the exit code. What it printed before it failed still counts.
 - A solver's standard input is a file: one private copy of the instance in `$TMPDIR` or /tmp, which is removed once the solvers have started. A leading byte-order mark is left out.
-- SIGTERM goes to the solver's process group. A process in another group, such as one that a wrapper script runs under `timeout` without `exec`, is only killed.
+- SIGTERM goes to a solver and to every process that it started, even in another process group. So one that a wrapper script runs under `timeout`, with or without `exec`, gets SIGTERM and the second of grace, and its last routes count. It may get SIGTERM more than once, since `timeout` passes its own on. A filter in the wrapper, as in `solver | tee log`, gets SIGTERM too, and has to ignore it to pass those routes on.
 - A solver that uses the terminal, as to ask for a password, is stopped.
-- Processes that a solver leaves behind are killed when it exits. One that can't be killed, as under sudo, is given up on within 10 seconds, with a line on standard error.
+- Processes that a solver leaves behind when it exits before it's stopped are killed at once, with no SIGTERM. One that can't be killed, as under sudo, is given up on within 10 seconds, with a line on standard error.
 - A second Ctrl-C, 200 ms or more after the first signal, ends the command at once with no answer. If the command ends that way or is killed, its solvers are killed too.
 - `found_after_ms` is when the candidate was read, counted from when the solvers were started.
 - An instance with an unknown field is refused, since the field may be a constraint that wouldn't be checked. A candidate's unknown fields are ignored, including its own cost.

@@ -122,6 +122,22 @@ def a_solver_that_has_not_read_the_instance_gets_its_grace():
     ], summary
 
 
+def a_solver_behind_a_wrapper_gets_sigterm_and_its_grace():
+    """`timeout` and `setsid` take it out of the wrapper's process group."""
+    write_instance(3)
+    solver("inner", "trap 'trap \"\" TERM; sleep 0.2; cat best; exit' TERM; sleep 60 & wait")
+    wrappers = [
+        solver("plain", "timeout 60 ./inner"),
+        solver("replaced", "exec timeout 60 ./inner"),
+        solver("trapping", "trap : TERM; timeout 60 ./inner"),
+        solver("detached", "setsid ./inner"),
+        solver("filtered", "timeout 60 ./inner | (trap '' TERM; cat)"),
+    ]
+    _, summary = finish(start(wrappers, deadline_seconds=2), process_count=10, seconds_left=2)
+    for wrapper in wrappers:
+        assert f"{wrapper}: 1 verified, 0 rejected, stopped" in summary, summary
+
+
 def a_large_instance_reaches_every_solver_that_reads_it():
     write_instance(2000)
     race = start([
@@ -150,5 +166,6 @@ misbehaving_solvers_are_all_stopped()
 ctrl_c_is_noticed_during_a_flood()
 being_killed_leaves_nothing_behind()
 a_solver_that_has_not_read_the_instance_gets_its_grace()
+a_solver_behind_a_wrapper_gets_sigterm_and_its_grace()
 a_large_instance_reaches_every_solver_that_reads_it()
 floods_do_not_keep_the_instance_from_another_solver()
