@@ -1,0 +1,39 @@
+#!/usr/bin/env python3
+"""Sends signals to the built program while it races real processes."""
+import os
+import signal
+import time
+from pathlib import Path
+
+from races import finish, solver, start, wait_until, write_instance
+
+
+def ctrl_c_is_noticed_during_a_flood():
+    write_instance(3)
+    race = start([solver("flooder", 'cat best; touch ready; exec yes "$(cat worse)"')], 60)
+    while not os.path.exists("ready") and race.poll() is None:
+        time.sleep(0.05)
+    race.send_signal(signal.SIGINT)
+    answer, _ = finish(race, process_count=1, seconds_left=0)
+    assert race.returncode == -signal.SIGINT and answer["cost"] == 6, (race.returncode, answer)
+
+
+def being_killed_leaves_nothing_behind():
+    write_instance(3)
+    Path("ready").unlink(missing_ok=True)
+    race = start([
+        solver("stubborn", "trap '' TERM; setsid sleep 60 & echo $! >> pids; touch ready; wait"),
+    ], deadline_seconds=60)
+    wait_until(lambda: os.path.exists("ready") and not os.listdir("temp"))
+    race.kill()
+    race.wait()
+    pids = Path("pids").read_text().split()
+    assert len(pids) == 2, pids
+    wait_until(lambda: not any(os.path.exists(f"/proc/{pid}") for pid in pids))
+
+
+# A shell has its background jobs ignore SIGINT, and the program would inherit that.
+signal.signal(signal.SIGINT, signal.default_int_handler)
+os.mkdir("temp")
+ctrl_c_is_noticed_during_a_flood()
+being_killed_leaves_nothing_behind()
