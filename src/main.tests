@@ -243,15 +243,17 @@ test "a signal while the solvers are being stopped doesn't cut their grace short
   })
 }
 
-test "a second Ctrl-C gives up on the answer" {
+test "a second Ctrl-C doesn't lose the answer" {
   with_tool(() => {
-    add_solver("stubborn", [prints(costs_97), :sleep(1h)], ignores_signals: true)
+    add_solver("stubborn", [prints(costs_92), :sleep(2h)], ignores_signals: true)
     process = start_command("town.json stubborn --deadline 1h")
     _ = tasks.sleep(10s)
     process.signal(:int)
-    _ = tasks.sleep(400ms)
+    _ = tasks.sleep(500ms)
     process.signal(:int)
-    expect process.wait_for_exit(300ms) == 130 and process.stdout() == ""
+    expect process.wait_for_exit(1s) == 130
+    expect process.stderr() == "stubborn: 1 verified, 0 rejected, had to be killed\n"
+    expect verdict(CommandResult { stdout: process.stdout() }) == "stubborn 92 at 0s"
   })
 }
 

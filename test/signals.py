@@ -1,6 +1,7 @@
 #!/usr/bin/env python3
 """Sends signals to the built program while it races real processes."""
 import os
+import shutil
 import signal
 import time
 from pathlib import Path
@@ -16,6 +17,20 @@ def ctrl_c_is_noticed_during_a_flood():
     race.send_signal(signal.SIGINT)
     answer, _ = finish(race, process_count=1, seconds_left=0)
     assert race.returncode == -signal.SIGINT and answer["cost"] == 6, (race.returncode, answer)
+
+
+def a_second_ctrl_c_does_not_lose_the_answer():
+    shutil.copy(Path(__file__).parent.parent / "examples/town.json", "instance.json")
+    Path("best").write_text('{"routes":[[2,3],[1]]}\n')
+    Path("ready").unlink(missing_ok=True)
+    race = start([solver("stubborn", "trap '' TERM; cat best; touch ready; exec sleep 60")], 3600)
+    wait_until(lambda: os.path.exists("ready"))
+    race.send_signal(signal.SIGINT)
+    time.sleep(0.5)
+    race.send_signal(signal.SIGINT)
+    answer, summary = finish(race, process_count=1, seconds_left=0)
+    assert race.returncode == -signal.SIGINT and answer["cost"] == 92, (race.returncode, answer)
+    assert summary == "./stubborn: 1 verified, 0 rejected, had to be killed\n", summary
 
 
 def being_killed_leaves_nothing_behind():
@@ -36,4 +51,5 @@ def being_killed_leaves_nothing_behind():
 signal.signal(signal.SIGINT, signal.default_int_handler)
 os.mkdir("temp")
 ctrl_c_is_noticed_during_a_flood()
+a_second_ctrl_c_does_not_lose_the_answer()
 being_killed_leaves_nothing_behind()
