@@ -257,6 +257,52 @@ test "a second Ctrl-C doesn't lose the answer" {
   })
 }
 
+table StopSignal | kind: unix.SignalKind {
+  int            | :int
+  term           | :term
+  hup            | :hup
+}
+
+// A signal, and how many tenths of a second into the race it's sent.
+type Interruption { signal: StopSignal, tenths: Tenths }
+type Tenths = Int where 1 <= it <= 19
+type Interruptions = List<Interruption> where it.size <= 12
+
+test "signals do no more than end the race, in any number, mix and timing" (
+  interruptions: Interruptions,
+) {
+  sim.set_max_delay(0ms)  // The solver prints at the very end of its grace.
+  in_order = interruptions.sorted_by(interruption => interruption.tenths)
+  deadline = 950ms
+  stopped = if in_order.first() is some(first) {
+    min(100ms * first.tenths, deadline)
+  } else {
+    deadline
+  }
+
+  sent = in_order.filter(interruption => 100ms * interruption.tenths < stopped + 1s)
+  with_tool(() => {
+    steps = [prints(costs_97), :sleep(stopped + 990ms), prints(costs_92), :sleep(1h)]
+    add_solver("last", steps, ignores_signals: true)
+    started = Clock.monotonic()
+    process = start_command("town.json last --deadline {deadline}")
+    for interruption in sent {
+      _ = tasks.sleep(started + 100ms * interruption.tenths - Clock.monotonic())
+      process.signal(interruption.signal.kind)
+    }
+
+    exit_code = process.wait_for_exit(started + stopped + 1100ms - Clock.monotonic())
+    expect process.stderr() == "last: 2 verified, 0 rejected, had to be killed\n"
+    expect verdict(CommandResult { stdout: process.stdout() }) == "last 92 at 1s"
+    expect before Stdout.write_unbuffered(_, _) { Exec.wait returned :killed(9) }
+    if sent.is_empty() {
+      expect exit_code == 0
+    } else {
+      expect sent.any(interruption => exit_code == interruption.signal.kind.exit_code())
+    }
+  })
+}
+
 test "an answer that can't be written is reported" {
   with_tool(() => {
     add_solver("only", [:sleep(1s), prints(costs_97)])
