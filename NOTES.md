@@ -1,7 +1,6 @@
 # Notes
 
 ## Open questions about the spec
-- **Should a second Ctrl-C lose the answer?** It does, even after hours of racing. The alternative is to ignore it, since stopping normally takes about a second, but then Ctrl-C couldn't end a stop that's stuck.
 - **Should a candidate with `NaN` or `Infinity` in another field count?** It's rejected, since that isn't JSON, though Python writes it for a bound or a gap that isn't known yet. The alternative is to accept those words.
 
 ## Rules that must always hold
@@ -24,7 +23,7 @@
 - SIGTERM goes to a solver and to every process that it started, even in another process group. So one that a wrapper script runs under `timeout`, with or without `exec`, gets SIGTERM and the second of grace, and its last routes count. It may get SIGTERM more than once, since `timeout` passes its own on. A filter in the wrapper, as in `solver | tee log`, gets SIGTERM too, and has to ignore it to pass those routes on.
 - A solver that uses the terminal, as to ask for a password, is stopped.
 - Processes that a solver leaves behind when it exits before it's stopped are killed at once, with no SIGTERM. One that can't be killed, as under sudo, is given up on within 10 seconds, with a line on standard error.
-- A second Ctrl-C, 200 ms or more after the first signal, ends the command at once with no answer. If the command ends that way or is killed, its solvers are killed too.
+- A signal that was ignored when the command started stays ignored, as SIGHUP is under nohup and Ctrl-C is after a script's `&`.
 - `found_after_ms` is when the candidate was read, counted from when the solvers were started.
 - An instance with an unknown field is refused, since the field may be a constraint that wouldn't be checked. A candidate's unknown fields are ignored, including its own cost.
 - A blank line from a solver is skipped. Any other line that isn't a candidate counts as rejected. So does any line of over 1 MiB plus 64 bytes for each customer and truck, counting its line ending.

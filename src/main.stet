@@ -4,10 +4,12 @@
 import cli
 import io
 import sockets
+import tasks
+import unix
 import ./answer
-import ./fleet
+import ./fleet { Instance }
 import ./leaderboard { Winner }
-import ./race
+import ./race { Outcome }
 import ./solver_output
 import ./summary
 
@@ -57,6 +59,30 @@ Options is cli.Cli {
   deadline as "-d --deadline DURATION"
 }
 
+// The signals that end the race. One that was ignored at startup, as under nohup, stays ignored.
+// `receive_signals` would catch it anyway, so this asks `Signals.catch`, which leaves it out.
+fn stop_signals() -> List<unix.SignalKind> {
+  all: List<unix.SignalKind> = [:int, :term, :hup]
+  :held(level, heeded) = Signals.catch(all, mutes: false, ms: 0) else return all
+  if Signals.release(level, failed: false) is some(signal) { Signals.exit_with_signal(signal) }
+  heeded
+}
+
+// Returns none if the race couldn't begin, and says why.
+fn run_race(take instance: Instance, source: [u8], options: Options) -> Outcome? {
+  race.run(instance, source, options.solvers, options.deadline) catch e {
+    Log.line("portfolio: couldn't copy the instance for the solvers: {e}")
+    return none
+  }
+}
+
+// Writes the answer and then the summary, and returns the exit code.
+fn write_results(outcome: Outcome) -> u8 {
+  exit_code = write_answer(outcome.winner)
+  for solver in outcome.solvers { summary.log(solver) }
+  exit_code
+}
+
 // Returns the exit code.
 fn write_answer(best: Winner?) -> u8 {
   winner = best else return io.report(1, "portfolio: no solver found feasible routes")
@@ -79,15 +105,12 @@ fn main() -> u8 {
     return io.report(2, "portfolio: {options.instance}: {e}")
   }
 
-  // A signal only brings the deadline forward. The race limits how long stopping takes.
-  (outcome, received) = sockets.until_signal([:int, :term, :hup], grace: forever, () => {
-    race.run(instance, source, options.solvers, options.deadline)
-  }) catch e {
-    return io.report(2, "portfolio: couldn't copy the instance for the solvers: {e}")
-  }
+  // The first signal only brings the deadline forward. The race limits how long stopping takes.
+  (outcome, received) = sockets.receive_signals(stop_signals(), signals => {
+    tasks.race(() => run_race(instance, source, options), () => signals.next())
+  })
 
-  exit_code = write_answer(outcome.winner)
-  for solver in outcome.solvers { summary.log(solver) }
+  exit_code = if outcome is some(finished) { write_results(finished) } else { 2 }
   if received is some(signal) { Signals.exit_with_signal(signal) }
   exit_code
 }

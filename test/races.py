@@ -16,10 +16,11 @@ def solver(name, script):
     return f"./{name}"
 
 
-def start(solvers, deadline_seconds):
+def start(solvers, deadline_seconds, **popen_options):
     Path("pids").write_text("")
     command = [os.environ["PROGRAM"], "instance.json", *solvers, f"--deadline={deadline_seconds}s"]
-    return subprocess.Popen(command, stdout=subprocess.PIPE, stderr=subprocess.PIPE, text=True,
+    options = {"stdout": subprocess.PIPE, "stderr": subprocess.PIPE, **popen_options}
+    return subprocess.Popen(command, text=True, **options,
                             env={**os.environ, "TMPDIR": os.path.abspath("temp")})
 
 

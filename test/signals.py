@@ -8,6 +8,8 @@ from pathlib import Path
 
 from races import finish, solver, start, wait_until, write_instance
 
+STOP_SIGNALS = [signal.SIGINT, signal.SIGTERM, signal.SIGHUP]
+
 
 def ctrl_c_is_noticed_during_a_flood():
     write_instance(3)
@@ -33,6 +35,20 @@ def a_second_ctrl_c_does_not_lose_the_answer():
     assert summary == "./stubborn: 1 verified, 0 rejected, had to be killed\n", summary
 
 
+def a_signal_that_was_ignored_at_startup_stays_ignored(ignored):
+    """That's what nohup does with SIGHUP, and a script's `&` with SIGINT."""
+    write_instance(3)
+    Path("ready").unlink(missing_ok=True)
+    race = start([solver("slow", "touch ready; sleep 1.5; cat best")], deadline_seconds=60,
+                 preexec_fn=lambda: [signal.signal(each, signal.SIG_IGN) for each in ignored])
+    wait_until(lambda: os.path.exists("ready"))
+    for each in ignored:
+        race.send_signal(each)
+    _, summary = finish(race, process_count=1, seconds_left=1.5)
+    assert race.returncode == 0, race.returncode
+    assert summary == "./slow: 1 verified, 0 rejected, finished\n", summary
+
+
 def being_killed_leaves_nothing_behind():
     write_instance(3)
     Path("ready").unlink(missing_ok=True)
@@ -47,9 +63,12 @@ def being_killed_leaves_nothing_behind():
     wait_until(lambda: not any(os.path.exists(f"/proc/{pid}") for pid in pids))
 
 
-# A shell has its background jobs ignore SIGINT, and the program would inherit that.
-signal.signal(signal.SIGINT, signal.default_int_handler)
+# This script may have been started with some signals ignored, and the program would inherit that.
+for heeded in STOP_SIGNALS:
+    signal.signal(heeded, signal.SIG_DFL)
 os.mkdir("temp")
 ctrl_c_is_noticed_during_a_flood()
 a_second_ctrl_c_does_not_lose_the_answer()
+a_signal_that_was_ignored_at_startup_stays_ignored([signal.SIGHUP])
+a_signal_that_was_ignored_at_startup_stays_ignored(STOP_SIGNALS)
 being_killed_leaves_nothing_behind()
