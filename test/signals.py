@@ -1,8 +1,10 @@
 #!/usr/bin/env python3
 """Sends signals to the built program while it races real processes."""
+import json
 import os
 import shutil
 import signal
+import socket
 import time
 from pathlib import Path
 
@@ -33,6 +35,23 @@ def a_second_ctrl_c_does_not_lose_the_answer():
     answer, summary = finish(race, process_count=1, seconds_left=0)
     assert race.returncode == -signal.SIGINT and answer["cost"] == 92, (race.returncode, answer)
     assert summary == "./stubborn: 1 verified, 0 rejected, had to be killed\n", summary
+
+
+def ctrl_c_does_not_cut_off_the_answer():
+    write_instance(3000)
+    reader, writer = socket.socketpair()
+    writer.setsockopt(socket.SOL_SOCKET, socket.SO_SNDBUF, 4096)
+    race = start([solver("quick", "cat best")], deadline_seconds=60, stdout=writer)
+    writer.close()
+    reader.recv(1, socket.MSG_PEEK)  # This waits for the answer to begin.
+    race.send_signal(signal.SIGINT)
+    time.sleep(0.5)
+    answer = reader.makefile().read()
+    assert answer.endswith("\n"), f"the answer stops after {len(answer)} bytes"
+    stops = json.loads(answer)["trucks"][0]["stops"]
+    assert stops == [{"customer": n, "arrival": n} for n in range(1, 3001)]
+    assert race.stderr.read() == "./quick: 1 verified, 0 rejected, finished\n"
+    assert race.wait() == -signal.SIGINT, race.returncode
 
 
 def a_signal_that_was_ignored_at_startup_stays_ignored(ignored):
@@ -69,6 +88,7 @@ for heeded in STOP_SIGNALS:
 os.mkdir("temp")
 ctrl_c_is_noticed_during_a_flood()
 a_second_ctrl_c_does_not_lose_the_answer()
+ctrl_c_does_not_cut_off_the_answer()
 a_signal_that_was_ignored_at_startup_stays_ignored([signal.SIGHUP])
 a_signal_that_was_ignored_at_startup_stays_ignored(STOP_SIGNALS)
 being_killed_leaves_nothing_behind()
