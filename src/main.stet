@@ -39,6 +39,10 @@ claim before io.write_stdout(output) {
   }
 }
 
+// The answer and the summary are only written while signals are queued, and can't end the command.
+claim before io.write_stdout(_) inside sockets.receive_signals { true }
+claim before summary.log(_) inside sockets.receive_signals { true }
+
 claim never uses programs except [race.run]
 claim never uses Stdout except [io.write_stdout, cli.read, cli.report]  // cli prints the help.
 claim never uses files except [files.read, race.Race.begin]

@@ -1,16 +1,23 @@
 #!/usr/bin/env python3
 """Sends signals to the built program while it races real processes."""
+import fcntl
+import itertools
 import json
 import os
 import shutil
 import signal
 import socket
+import threading
 import time
+from concurrent.futures import ThreadPoolExecutor
 from pathlib import Path
 
 from races import finish, solver, start, wait_until, write_instance
 
 STOP_SIGNALS = [signal.SIGINT, signal.SIGTERM, signal.SIGHUP]
+
+# A script can't be run while a child that's being started has it open for writing.
+STARTING = threading.Lock()
 
 
 def ctrl_c_is_noticed_during_a_flood():
@@ -54,6 +61,57 @@ def ctrl_c_does_not_cut_off_the_answer():
     assert race.wait() == -signal.SIGINT, race.returncode
 
 
+def full_pipe():
+    """Returns the two ends of a pipe that's so full of zeros that a write has to wait."""
+    reader, writer = os.pipe()
+    os.write(writer, bytes(fcntl.fcntl(writer, fcntl.F_GETPIPE_SZ)))
+    return open(reader), open(writer, "w")
+
+
+def signals_cut_off_nothing(stalled, is_feasible, is_interrupted, signals):
+    """The signals come while a stream is unread. With `is_interrupted`, one ended the race too."""
+    name = f"{stalled}-{is_feasible}-{is_interrupted}-" + "-".join(each.name for each in signals)
+    script = f"cat {'best' if is_feasible else '/dev/null'}; echo $$ > {name}.pid"
+    reader, writer = full_pipe()
+    with STARTING:
+        program = solver(name, script + ("; exec sleep 60" if is_interrupted else ""))
+        race = start([program], deadline_seconds=60, **{stalled: writer})
+    writer.close()
+    pid_file = Path(f"{name}.pid")
+    wait_until(lambda: pid_file.exists() and pid_file.read_text())
+    if is_interrupted:
+        race.send_signal(signals[0])
+    wait_until(lambda: not os.path.exists(f"/proc/{pid_file.read_text().strip()}"))
+    for each in signals:
+        time.sleep(0.3)
+        race.send_signal(each)
+
+    time.sleep(6)  # After a signal, some of Stet's writes give up on their reader in 5 s.
+    printed = {stalled: reader.read().lstrip("\0")}
+    stdout, stderr = race.communicate()
+    printed = {"stdout": stdout, "stderr": stderr, **printed}
+    ending = "stopped" if is_interrupted else "finished"
+    summary = f"{program}: {int(is_feasible)} verified, 0 rejected, {ending}\n"
+    if is_feasible:
+        assert printed["stdout"].endswith("\n") and printed["stderr"] == summary, (name, printed)
+        assert json.loads(printed["stdout"])["cost"] == 6, (name, printed)
+    else:
+        message = "portfolio: no solver found feasible routes\n"
+        assert printed == {"stdout": "", "stderr": message + summary}, (name, printed)
+    assert -race.returncode in signals, (name, race.returncode)
+
+
+def no_signal_cuts_off_any_output():
+    write_instance(3)
+    outputs = [("stdout", True), ("stderr", True), ("stderr", False)]
+    bursts = [[each] for each in STOP_SIGNALS] + [STOP_SIGNALS * 2, STOP_SIGNALS[::-1] * 2]
+    cases = list(itertools.product(outputs, [False, True], bursts))
+    with ThreadPoolExecutor(len(cases)) as pool:
+        runs = [pool.submit(signals_cut_off_nothing, *output, *rest) for output, *rest in cases]
+    failures = [run.exception() for run in runs if run.exception()]
+    assert not failures, f"{len(failures)} of {len(cases)} failed, first {failures[0]!r}"
+
+
 def a_signal_that_was_ignored_at_startup_stays_ignored(ignored):
     """That's what nohup does with SIGHUP, and a script's `&` with SIGINT."""
     write_instance(3)
@@ -89,6 +147,7 @@ os.mkdir("temp")
 ctrl_c_is_noticed_during_a_flood()
 a_second_ctrl_c_does_not_lose_the_answer()
 ctrl_c_does_not_cut_off_the_answer()
+no_signal_cuts_off_any_output()
 a_signal_that_was_ignored_at_startup_stays_ignored([signal.SIGHUP])
 a_signal_that_was_ignored_at_startup_stays_ignored(STOP_SIGNALS)
 being_killed_leaves_nothing_behind()
