@@ -82,6 +82,8 @@ fn run_race(take instance: Instance, source: [u8], options: Options) -> Outcome?
 
 // Writes the answer and then the summary, and returns the exit code.
 fn write_results(outcome: Outcome) -> u8 {
+  claim Log.line never called  // It would give up on a slow reader after a signal.
+
   exit_code = write_answer(outcome.winner)
   for solver in outcome.solvers { summary.log(solver) }
   exit_code
@@ -89,9 +91,14 @@ fn write_results(outcome: Outcome) -> u8 {
 
 // Returns the exit code.
 fn write_answer(best: Winner?) -> u8 {
-  winner = best else return io.report(1, "portfolio: no solver found feasible routes")
+  winner = best else {
+    summary.print_line("portfolio: no solver found feasible routes")
+    return 1
+  }
+
   io.write_stdout(answer.text(winner)) catch e {
-    return io.report(3, "portfolio: the answer was lost: {e}")
+    summary.print_line("portfolio: the answer was lost: {e}")
+    return 3
   }
 
   0
@@ -109,12 +116,14 @@ fn main() -> u8 {
     return io.report(2, "portfolio: {options.instance}: {e}")
   }
 
-  // The first signal only brings the deadline forward. The race limits how long stopping takes.
-  (outcome, received) = sockets.receive_signals(stop_signals(), signals => {
-    tasks.race(() => run_race(instance, source, options), () => signals.next())
+  // The first signal only brings the deadline forward, and the rest wait in the queue. The race
+  // limits how long stopping takes.
+  (exit_code, received) = sockets.receive_signals(stop_signals(), signals => {
+    (outcome, first) = tasks.race(() => run_race(instance, source, options), () => signals.next())
+    code: u8 = if outcome is some(finished) { write_results(finished) } else { 2 }
+    (code, first else signals.next(wait: 0s))
   })
 
-  exit_code = if outcome is some(finished) { write_results(finished) } else { 2 }
   if received is some(signal) { Signals.exit_with_signal(signal) }
   exit_code
 }

@@ -1,5 +1,6 @@
 // Tells the planner how each solver fared, on standard error.
 import exec
+import io
 import system
 import ./race { SolverReport }
 
@@ -7,11 +8,14 @@ pub fn log(solver: SolverReport) {
   name = system.unquoted_line(solver.name)
   tally = solver.tally
   counts: LogLine = "{tally.verified} verified, {tally.rejected} rejected"
-  Log.line("{name}: {counts}, {describe(solver.ending)}")
+  print_line("{name}: {counts}, {describe(solver.ending)}")
   if tally.first_rejection is some(first) {
-    Log.line("{name}: line {first.line_number} was the first rejected: {first.reason}")
+    print_line("{name}: line {first.line_number} was the first rejected: {first.reason}")
   }
 }
+
+// Waits for as long as the reader takes. After a signal, `Log.line` would drop the line in 5 s.
+pub fn print_line(line: LogLine) { io.print_error("{line}") }
 
 fn describe(ending: exec.RunResult) -> LogLine {
   match ending.status {
