@@ -11,6 +11,7 @@
 5. The kept answer never costs more than any earlier verified candidate.
 6. Every solver has been stopped and has exited before the final answer is written. The routes matter more in two cases, where it's written anyway: a process that can't be killed, and a solver's other processes once its `stet-exec` helper has been killed.
 7. A solver that crashes, hangs or prints nonsense doesn't cost me the others' answers, or hold up the deadline.
+8. Once the solvers have started, no Ctrl-C, SIGTERM or SIGHUP loses or cuts off the answer, and every solver has still exited before it's written.
 
 ## Other rules
 - A candidate's cost is the travel time of all trucks, with the drive back to the depot and without waits.
@@ -24,6 +25,8 @@
 - A solver that uses the terminal, as to ask for a password, is stopped.
 - Processes that a solver leaves behind when it exits before it's stopped are killed at once, with no SIGTERM. One that can't be killed, as under sudo, is given up on within 10 seconds, with a line on standard error.
 - A signal that was ignored when the command started stays ignored, as SIGHUP is under nohup and Ctrl-C is after a script's `&`.
+- A signal that comes while the solvers are being started keeps the rest from starting.
+- Ctrl-\ prints where the command was waiting, on standard error.
 - `found_after_ms` is when the candidate was read, counted from when the solvers were started.
 - An instance with an unknown field is refused, since the field may be a constraint that wouldn't be checked. A candidate's unknown fields are ignored, including its own cost.
 - A blank line from a solver is skipped. Any other line that isn't a candidate counts as rejected. So does any line of over 1 MiB plus 64 bytes for each customer and truck, counting its line ending.

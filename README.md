@@ -15,7 +15,7 @@ Standard error then says how each solver ended, how many of its candidates were 
 
 The exit code is 0 for an answer, 1 if no candidate was feasible, 2 for a bad command line or instance or if a temporary copy of it can't be made, and 3 if the answer couldn't be written.
 
-Once the solvers have started, Ctrl-C, SIGTERM and SIGHUP do no more than end the race, however many come and whenever. The solvers keep their second of grace, the whole answer and the summary are written, however long their reader takes, and the command then ends by one of those signals. Under nohup, SIGHUP is ignored.
+Once the solvers have started, Ctrl-C, SIGTERM and SIGHUP do no more than end the race, however many come and whenever. The solvers keep their second of grace, the whole answer and the summary are written, however long their reader takes, and the command then ends by one of those signals. Under nohup, SIGHUP is ignored. If a stop is stuck, Ctrl-\ (SIGQUIT) and SIGKILL are the way out: they end the command at once, and its solvers with it, and what hasn't been written is lost.
 
 ## The instance
 [examples/town.json](examples/town.json) has every field. Numbers are whole, from 0 to 4,294,967,295, in any units.

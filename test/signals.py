@@ -4,6 +4,7 @@ import fcntl
 import itertools
 import json
 import os
+import resource
 import shutil
 import signal
 import socket
@@ -12,7 +13,7 @@ import time
 from concurrent.futures import ThreadPoolExecutor
 from pathlib import Path
 
-from races import finish, solver, start, wait_until, write_instance
+from races import SLACK_SECONDS, finish, solver, start, wait_until, write_instance
 
 STOP_SIGNALS = [signal.SIGINT, signal.SIGTERM, signal.SIGHUP]
 
@@ -126,23 +127,41 @@ def a_signal_that_was_ignored_at_startup_stays_ignored(ignored):
     assert summary == "./slow: 1 verified, 0 rejected, finished\n", summary
 
 
-def being_killed_leaves_nothing_behind():
+def being_killed_leaves_nothing_behind(way_out, is_stopping):
     write_instance(3)
     Path("ready").unlink(missing_ok=True)
     race = start([
         solver("stubborn", "trap '' TERM; setsid sleep 60 & echo $! >> pids; touch ready; wait"),
     ], deadline_seconds=60)
     wait_until(lambda: os.path.exists("ready") and not os.listdir("temp"))
-    race.kill()
-    race.wait()
+    if is_stopping:
+        race.send_signal(signal.SIGINT)
+        time.sleep(0.1)
+    race.send_signal(way_out)
+    assert race.wait(SLACK_SECONDS) == -way_out, race.returncode
     pids = Path("pids").read_text().split()
     assert len(pids) == 2, pids
     wait_until(lambda: not any(os.path.exists(f"/proc/{pid}") for pid in pids))
 
 
+def a_stop_that_is_stuck_can_be_ended(way_out, stalled):
+    write_instance(3)
+    Path("ready").unlink(missing_ok=True)
+    reader, writer = full_pipe()
+    with reader, writer:
+        race = start([solver("slow", "cat best; touch ready; exec sleep 60")], deadline_seconds=60,
+                     **{stalled: writer})
+        wait_until(lambda: os.path.exists("ready"))
+        race.send_signal(signal.SIGINT)
+        time.sleep(0.5)
+        race.send_signal(way_out)
+        assert race.wait(SLACK_SECONDS) == -way_out, race.returncode
+
+
 # This script may have been started with some signals ignored, and the program would inherit that.
-for heeded in STOP_SIGNALS:
+for heeded in [*STOP_SIGNALS, signal.SIGQUIT]:
     signal.signal(heeded, signal.SIG_DFL)
+resource.setrlimit(resource.RLIMIT_CORE, (0, 0))  # SIGQUIT would dump core.
 os.mkdir("temp")
 ctrl_c_is_noticed_during_a_flood()
 a_second_ctrl_c_does_not_lose_the_answer()
@@ -150,4 +169,8 @@ ctrl_c_does_not_cut_off_the_answer()
 no_signal_cuts_off_any_output()
 a_signal_that_was_ignored_at_startup_stays_ignored([signal.SIGHUP])
 a_signal_that_was_ignored_at_startup_stays_ignored(STOP_SIGNALS)
-being_killed_leaves_nothing_behind()
+for fatal in [signal.SIGQUIT, signal.SIGKILL]:
+    being_killed_leaves_nothing_behind(fatal, is_stopping=False)
+    being_killed_leaves_nothing_behind(fatal, is_stopping=True)
+    a_stop_that_is_stuck_can_be_ended(fatal, stalled="stdout")
+    a_stop_that_is_stuck_can_be_ended(fatal, stalled="stderr")
