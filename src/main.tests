@@ -150,6 +150,60 @@ test "with no feasible candidate, there's no answer" {
   })
 }
 
+// Races one solver that prints these lines.
+fn run_on(lines: [Str], instance: Str = "town.json") -> CommandResult {
+  add_solver("only", lines.map(line => prints(line)))
+  run_command("{instance} only -d 5s")
+}
+
+test "NaN and the infinities are allowed in a candidate's ignored fields" {
+  with_tool(() => {
+    lines: List<Str> = each(
+      [`{"routes":[[2,3],[1]],"gap":Infinity,"bound":-Infinity}`],
+      [
+        `{"routes":[[1,2],[3]]}`,
+        `{"stats": {"gaps": [1.5, NaN]}, "note": "a \"NaN\" // here", "routes": [[2, 3], [1]]}`,
+      ],
+    )
+    result = run_on(lines)
+    expect result.stderr == "only: {lines.size} verified, 0 rejected, finished\n"
+    expect result.exit_code == 0
+    expect result.stdout.cut_text(`"cost":`).1
+      == `92,"trucks":[`
+        + `{"load":9,"stops":[{"customer":2,"arrival":25},{"customer":3,"arrival":45}]},`
+        + `{"load":4,"stops":[{"customer":1,"arrival":10}]}]}`
+        + "\n"
+  })
+}
+
+test "a candidate with such a word is still verified" {
+  with_tool(() => {
+    result = run_on([`{"routes":[[1,2,3]],"cost":-Infinity}`])
+    expect result.exit_code == 1 and result.stdout == ""
+    expect result.stderr.contains("truck 1 carries 13, and holds 10")
+  })
+}
+
+test "such a word in the routes, another spelling and a line that's cut short are rejected" {
+  with_tool(() => {
+    lines: List<Str> = each(
+      [`{"routes":[[2,3],[1,NaN]]}`, `{"routes":[[2,3],[1],Infinity]}`, `{"routes":NaN}`],
+      [`{"routes":[[2,3],[1]],"gap":Infinity`, `{"routes":[[2,3],[1]],"gap":inf}`],
+    )
+    result = run_on(lines)
+    expect result.exit_code == 1 and result.stdout == ""
+    expect result.stderr.contains("only: 0 verified, {lines.size} rejected")
+  })
+}
+
+test "the instance may not have such a word" {
+  with_tool(() => {
+    write_file("endless.json", town_json.replace(`"capacity": 6`, `"capacity": Infinity`))
+    result = run_on([costs_92], instance: "endless.json")
+    expect result.exit_code == 2 and result.stdout == "" and result.stderr.contains("Infinity")
+  })
+}
+
 table Printed | line: Str   | cost: Int? {
   dear        | costs_97    | 97
   cheap       | costs_92    | 92
