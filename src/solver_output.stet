@@ -26,12 +26,22 @@ pub fn SolverOutput.new(instance: Instance) -> SolverOutput {
   SolverOutput { lines: streams.LineReader.new(max_line_bytes(instance)) }
 }
 
-// The line isn't blank, and is JSON that gives these routes.
-pub spec fn proposes(line: [u8], routes: [Route]) -> Bool {
-  text = json.unmarked(line)
-  not line.trim().is_empty()
-    and is_utf8(text)
+// These bytes are strict JSON that gives these routes.
+spec fn gives(bytes: [u8], routes: [Route]) -> Bool {
+  text = json.unmarked(bytes)
+  is_utf8(text)
     and any candidate: Candidate { json.means(text, candidate) and candidate.routes == routes }
+}
+
+// The line isn't blank, and gives these routes. If it gives none as it stands, NaN, Infinity and
+// -Infinity count as strings, which an ignored field can hold and a route can't.
+pub spec fn proposes(line: [u8], routes: [Route]) -> Bool {
+  not line.trim().is_empty()
+    and if any others: List<Route> { gives(line, others) } {
+      gives(line, routes)
+    } else {
+      gives(json.make_strict(line, :text), routes)
+    }
 }
 
 // Every candidate on the lines that have been read is among these offers.

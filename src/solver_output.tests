@@ -50,6 +50,59 @@ test "a solver's own cost is ignored" {
   expect read_all([`{"cost": 1, "routes": [[1, 2], [3]]}`]) == (Tally { verified: 1 }, 97)
 }
 
+table Word       | printed: Str {
+  nan            | "NaN"
+  infinity       | "Infinity"
+  minus_infinity | "-Infinity"
+}
+
+// What a value may be nested in. Some have strings that look like words or comments, or end oddly.
+table Nest    | opening: Str   | closing: Str {
+  list        | "["            | "]"
+  spaced      | "[ \t"         | "\t ]"
+  between     | "[1.5e-3,"     | ",-Infinity,null]"
+  member      | `{"routes":`   | "}"
+  after_quote | `{"a \"NaN": ` | `, "url": "http://a/*"}`
+  after_slash | `["\\", `      | `, "*/ ,]"]`
+}
+
+fn nested(word: Word, nests: [Nest]) -> Text {
+  var value = "{word.printed}"
+  for nest in nests { value = "{nest.opening}{value}{nest.closing}" }
+  value
+}
+
+test "NaN or an infinity at any depth of an ignored field changes nothing" (
+  word: Word,
+  nests: List<Nest>,
+  comes_first: Bool,
+) {
+  routes = each("[[1, 2], [3]]", "[[2, 3], [1]]", "[[1, 2, 3]]", "[[1, 2], [4]]")
+  needed = `"routes":` + routes
+  extra = `"extra":` + nested(word, nests)
+  fields = if comes_first { "{extra},{needed}" } else { "{needed},{extra}" }
+  expect read_all(["\{{fields}}"]) == read_all(["\{{needed}}"])
+}
+
+test "NaN or an infinity anywhere in the routes is rejected" (word: Word, nests: List<Nest>) {
+  routes =
+    each("_", "[_]", "[[2, 3], [1], _]", "[[2, 3], _, [1]]", "[[2, 3], [1, _]]", "[[2, 3], [_]]")
+  (tally, cost) = read_all([`{"routes": ` + routes.replace("_", nested(word, nests)) + "}"])
+  expect tally.rejected == 1 and cost is none
+}
+
+test "a line with NaN or an infinity is rejected wherever it's cut short" {
+  line = `{"routes": [[2, 3], [1]], "gap": NaN, "bounds": [-Infinity, {"upper": Infinity}]}`
+  expect read_all([line]) == (Tally { verified: 1 }, 92)
+  for size in 1..line.size { expect read_all([line[..size]]).0.rejected == 1 }
+}
+
+test "no other spelling of NaN or an infinity is allowed" {
+  word =
+    each("nan", "NAN", "-NaN", "inf", "Inf", "infinity", "+Infinity", "- Infinity", "1NaN", "NaN1")
+  expect read_all([`{"routes": [[2, 3], [1]], "gap": ` + word + "}"]).0.rejected == 1
+}
+
 test "a bad line is rejected, and the next one is still read" {
   bad: [u8] = each(
     "searching".bytes,
