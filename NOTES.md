@@ -1,7 +1,7 @@
 # Notes
 
 ## Open questions about the spec
-- **Should a candidate with `NaN` or `Infinity` in another field count?** It's rejected, since that isn't JSON, though Python writes it for a bound or a gap that isn't known yet. The alternative is to accept those words.
+None.
 
 ## Rules that must always hold
 1. Every customer is visited exactly once.
@@ -12,6 +12,7 @@
 6. Every solver has been stopped and has exited before the final answer is written. The routes matter more in two cases, where it's written anyway: a process that can't be killed, and a solver's other processes once its `stet-exec` helper has been killed.
 7. A solver that crashes, hangs or prints nonsense doesn't cost me the others' answers, or hold up the deadline.
 8. Once the solvers have started, no Ctrl-C, SIGTERM or SIGHUP loses or cuts off the answer, and every solver has still exited before it's written.
+9. No feasible candidate that was read costs less than the winner, whether or not its ignored fields hold `NaN`, `Infinity` or `-Infinity`.
 
 ## Other rules
 - A candidate's cost is the travel time of all trucks, with the drive back to the depot and without waits.
@@ -29,5 +30,7 @@
 - Ctrl-\ prints where the command was waiting, on standard error.
 - `found_after_ms` is when the candidate was read, counted from when the solvers were started.
 - An instance with an unknown field is refused, since the field may be a constraint that wouldn't be checked. A candidate's unknown fields are ignored, including its own cost.
+- A candidate's line may have `//` and `/* */` comments, and a comma before `]` or `}`. A line with only a comment counts as rejected. The instance is strict JSON.
+- If a rejection gives a byte's position, that counts two more for each `NaN` or infinity before it.
 - A blank line from a solver is skipped. Any other line that isn't a candidate counts as rejected. So does any line of over 1 MiB plus 64 bytes for each customer and truck, counting its line ending.
 - A candidate may have empty routes, which cost nothing, or fewer routes than trucks. One with more routes than trucks is rejected, even if some are empty.

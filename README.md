@@ -29,7 +29,9 @@ A solver is any program. It's started with no arguments, so give it options in a
 
     {"routes": [[2, 3], [1]]}
 
-At the deadline it gets SIGTERM, and a second later it's killed, along with every process that it started. Its standard error is passed through. Solvers run with your rights, and aren't sandboxed.
+Other fields are ignored, and may hold `NaN`, `Infinity` and `-Infinity`, spelled just so, at any depth. A candidate with one of those in `routes` is rejected.
+
+At the deadline the solver and every process that it started get SIGTERM, and a second later they're killed. Its standard error is passed through. Solvers run with your rights, and aren't sandboxed.
 
 ## What's proved
 These are proved against the definitions in [src/rules.stet](src/rules.stet).
@@ -38,18 +40,20 @@ These are proved against the definitions in [src/rules.stet](src/rules.stet).
 - Before a solver starts, the whole instance has been saved in the file that is its standard input.
 - Every candidate on a line that's read from a solver is offered to the verifier, and nothing else is.
 - A candidate that fails verification never replaces the kept answer, and a tie goes to the earlier one.
-- The winner is one of the feasible candidates that were read, and none of them costs less. If a feasible candidate was read, there's always a winner. A driver who keeps to its times can make every journey and finds every customer open.
+- The winner is one of the feasible candidates that were read, and none of them costs less, even one with `NaN` or an infinity in an ignored field. If a feasible candidate was read, there's always a winner. A driver who keeps to its times can make every journey and finds every customer open.
 - The winner is credited to the solver whose output it was read from, at the time when that output was picked up.
 - The written answer is JSON with that winner's cost, routes, solver and time. It's written at most once, and if there's a winner, the command tries to write it.
 - Before the answer is written, every solver on the command line has been told to stop, and has been reported to have exited or failed to start.
+- The answer and the summary are only written inside the call that queues signals. Which signals it holds back, and that they then cut nothing off, is only tested.
 
 ### Where the proofs stop
 - **Lines.** Every piece of a solver's output is proved to reach the code that splits that solver's lines. That this code loses none of it, splits it rightly and drops only lines that are too long is only tested.
+- **NaN and the infinities.** For a line that isn't a candidate as strict JSON, the proofs are about what Stet's `json.make_strict` turns it into. That this puts those words in quotes and leaves the routes alone is only tested.
 - **Exits.** The reports come from Stet's `children` library. That a process is really gone by then is only tested. A process that a solver leaves behind and that can't be killed, as under sudo, may outlive the answer. So may a solver's other processes if something kills `stet-exec`, the helper that watches them.
 - **The instance.** The proofs are about the instance as it was parsed from the named file.
 - **Ending.** It isn't proved that the race ends, or that the command doesn't panic or quit before it writes the answer. Indexes and arithmetic that the compiler can't show to be safe are checked at run time.
 
 ## What's only tested
-Parsing the instance, the names of the JSON fields, the limit on a line's length, the removal of the temporary copy, the deadline, the second of grace, signals, the particular exit codes and the summary. The tests use fake solvers on a simulated clock, and real processes that crash, hang, flood their output, leave others behind or don't read their input. One runs the example at the top of this page.
+Parsing the instance, the names of the JSON fields, the limit on a line's length, the removal of the temporary copy, the deadline, the second of grace, signals, the particular exit codes and the summary. The tests use fake solvers on a simulated clock, and real processes that crash, hang, flood their output, leave others behind or don't read their input. Signals are sent in both, and to the real program while nobody reads its output. One test runs the example at the top of this page.
 
-The largest instance in the tests has 2,000 customers. In one run by hand, 10,000 customers (480 MB) and four trivial solvers took 3 seconds and 1.4 GB, besides the temporary copy.
+The largest instance in the tests has 3,000 customers. In one run by hand, 10,000 customers (480 MB) and four trivial solvers took 3 seconds and 1.4 GB, besides the temporary copy.

@@ -110,7 +110,7 @@ pub fn SolverOutput.read(
 
     if not has_line { return }
     if @lines.line().trim().is_empty() { continue }
-    candidate = json.decode<Candidate>(@lines.line()) catch e {
+    candidate = parse_candidate(@lines.line()) catch e {
       @reject("{e}")
       continue
     }
@@ -122,6 +122,12 @@ pub fn SolverOutput.read(
 
     @tally.verified += 1
   }
+}
+
+// Solvers write NaN or Infinity for a bound that they don't know yet. Strict JSON is tried first,
+// since that's quicker, and what's proved of it then doesn't rely on `make_strict`.
+fn parse_candidate(line: [u8]) -> Candidate {
+  json.decode<Candidate>(line) catch _ { json.decode<Candidate>(json.make_strict(line, :text)) }
 }
 
 // Claims can't ask about the calls of std's reader, so they ask about these.

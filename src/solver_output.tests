@@ -103,6 +103,12 @@ test "no other spelling of NaN or an infinity is allowed" {
   expect read_all([`{"routes": [[2, 3], [1]], "gap": ` + word + "}"]).0.rejected == 1
 }
 
+test "a candidate may have a comment or a trailing comma" {
+  line = each(`{"routes": [[2, 3], [1],],}`, `/* best */ {"routes": [[2, 3], [1]]} // so far`)
+  expect read_all([line]) == (Tally { verified: 1 }, 92)
+  expect read_all(["// {costs_92}"]).0.rejected == 1
+}
+
 test "a bad line is rejected, and the next one is still read" {
   bad: [u8] = each(
     "searching".bytes,
@@ -133,6 +139,7 @@ test reason_for {
   "[[1, 2], [3], []]" => "it needs 3 trucks, and the fleet has 2"
   "[[1, 2], [4]]"     => "there's no customer 4"
   "[[1, 2], [3, 2]]"  => "customer 2 is visited twice"
+  "[[1, 2], [NaN]]"   => `"routes[1][0]": must be a whole number`
   "[[3], [1, 2]]"     => "truck 2 carries 10, and holds 6"
   "[[2, 1], [3]]"     => "customer 1 is reached at 31, and closes at 30"
 }
