@@ -39,7 +39,7 @@ claim before io.write_stdout(output) {
   }
 }
 
-// The answer and the summary are only written while signals are queued, and can't end the command.
+// The answer and the summary are only written while signals go to a queue, where they do no harm.
 claim before io.write_stdout(_) inside sockets.receive_signals { true }
 claim before summary.log(_) inside sockets.receive_signals { true }
 
@@ -116,8 +116,7 @@ fn main() -> u8 {
     return io.report(2, "portfolio: {options.instance}: {e}")
   }
 
-  // The first signal only brings the deadline forward, and the rest wait in the queue. The race
-  // limits how long stopping takes.
+  // The first signal only brings the deadline forward, and the rest wait in the queue.
   (exit_code, received) = sockets.receive_signals(stop_signals(), signals => {
     (outcome, first) = tasks.race(() => run_race(instance, source, options), () => signals.next())
     code: u8 = if outcome is some(finished) { write_results(finished) } else { 2 }
