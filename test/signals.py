@@ -72,7 +72,7 @@ def full_pipe():
 def signals_cut_off_nothing(stalled, is_feasible, is_interrupted, signals):
     """The signals come while a stream is unread. With `is_interrupted`, one ended the race too."""
     name = f"{stalled}-{is_feasible}-{is_interrupted}-" + "-".join(each.name for each in signals)
-    script = f"cat {'best' if is_feasible else '/dev/null'}; echo $$ > {name}.pid"
+    script = f"cat {'best' if is_feasible else '/dev/null'}; echo $PPID > {name}.pid"
     reader, writer = full_pipe()
     with STARTING:
         program = solver(name, script + ("; exec sleep 60" if is_interrupted else ""))
@@ -82,6 +82,7 @@ def signals_cut_off_nothing(stalled, is_feasible, is_interrupted, signals):
     wait_until(lambda: pid_file.exists() and pid_file.read_text())
     if is_interrupted:
         race.send_signal(signals[0])
+    # The solver's parent is its helper, which is only gone once the program has seen the exit.
     wait_until(lambda: not os.path.exists(f"/proc/{pid_file.read_text().strip()}"))
     for each in signals:
         time.sleep(0.3)
