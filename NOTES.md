@@ -5,7 +5,7 @@ None.
 
 ## Rules that must always hold
 1. Every customer is visited exactly once.
-2. Every customer is served inside their time window, at a time that the truck can really make.
+2. Every customer's `arrival` is inside their time window, at a time that the truck can really make. Unloading may end after the window has closed.
 3. No truck ever carries more than its capacity.
 4. A candidate that fails verification never replaces the kept answer.
 5. The kept answer never costs more than any earlier verified candidate.
@@ -13,10 +13,16 @@ None.
 7. A solver that crashes, hangs or prints nonsense doesn't cost me the others' answers, or hold up the deadline.
 8. Once the solvers have started, no Ctrl-C, SIGTERM or SIGHUP loses or cuts off the answer, and every solver has still exited before it's written.
 9. No feasible candidate that was read costs less than the winner, whether or not its ignored fields hold `NaN`, `Infinity` or `-Infinity`.
+10. A driver who keeps to the written times can make every journey, finishes every unloading, finds every customer open, and stays within the shift and `max_duration`.
+11. No candidate is rejected for its times if some choice of departures would meet them all.
+12. An instance without `unloading`, `shift_start`, `shift_end` or `max_duration` gets the verdicts, costs and arrivals of trucks that all leave at time 0.
 
 ## Other rules
-- A candidate's cost is the travel time of all trucks, with the drive back to the depot and without waits.
-- For now there are no unloading times, depot hours or second trips. Each truck leaves once, at time 0, and may come back at any time. Unloading time can be added to a customer's row of the matrix.
+- A candidate's cost is the travel time of all trucks, with the drive back to the depot and without waits or unloading.
+- There are no breaks or second trips.
+- `unloading`, `shift_start`, `shift_end` and `max_duration` are optional, and `null` counts as left out. Meeting a limit exactly is allowed. A shift that ends before it starts is refused.
+- A truck leaves at the earliest time that meets its windows, its shift and its `max_duration` and has no wait at its first stop. From there it never waits longer than it must. One with an empty route stays home, breaks no limit, and has `null` for both times.
+- Trucks are checked in order. The reason given for one is the first of: its load, a late customer if it leaves at its `shift_start`, a return after its `shift_end` for that departure, and a shortest day that's over its `max_duration`.
 - The deadline is a length of time, counted from when the solvers are started.
 - A candidate that's read during the second of grace counts, so a winner's time can be a little past the deadline.
 - The race ends before the deadline if every solver has exited.
@@ -33,4 +39,4 @@ None.
 - A candidate's line may have `//` and `/* */` comments, and a comma before `]` or `}`. A line with only a comment counts as rejected. The instance is strict JSON.
 - If a rejection gives a byte's position, that counts two more for each `NaN` or infinity before it.
 - A blank line from a solver is skipped. Any other line that isn't a candidate counts as rejected. So does any line of over 1 MiB plus 64 bytes for each customer and truck, counting its line ending.
-- A candidate may have empty routes, which cost nothing, or fewer routes than trucks. One with more routes than trucks is rejected, even if some are empty.
+- A candidate may have empty routes, which cost nothing, or fewer routes than trucks. The trucks after its last route stay home, and aren't listed in the answer. One with more routes than trucks is rejected, even if some are empty.
