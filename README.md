@@ -5,11 +5,12 @@ Runs several route solvers at once on one fleet instance, verifies every candida
     stet build -o tmp/portfolio
     tmp/portfolio examples/town.json examples/greedy.py examples/guess.py --deadline 2s
 
-The answer is one line of JSON on standard output, shown wrapped here. `cost` is the total travel time, `trucks` is in the instance's order, and `arrival` is after any wait for the window to open.
+The answer is one line of JSON on standard output, shown wrapped here. `cost` is the total travel time, `trucks` is in the instance's order, `arrival` is after any wait for the window to open, and a stop's `leaves` is when its unloading ends.
 
     {"solver":"examples/guess.py","found_after_ms":21,"cost":92,"trucks":[
-      {"load":9,"stops":[{"customer":2,"arrival":25},{"customer":3,"arrival":45}]},
-      {"load":4,"stops":[{"customer":1,"arrival":10}]}]}
+      {"load":9,"stops":[
+        {"customer":2,"arrival":25,"leaves":25},{"customer":3,"arrival":45,"leaves":45}]},
+      {"load":4,"stops":[{"customer":1,"arrival":10,"leaves":10}]}]}
 
 Standard error then says how each solver ended, how many of its candidates were verified and rejected, and why the first was rejected.
 
@@ -18,10 +19,11 @@ The exit code is 0 for an answer, 1 if no candidate was feasible, 2 for a bad co
 Once the solvers have started, Ctrl-C, SIGTERM and SIGHUP do no more than end the race, however many come and whenever. The solvers keep their second of grace, the whole answer and the summary are written, however long their reader takes, and the command then ends by one of those signals. Under nohup, SIGHUP is ignored. If a stop is stuck, Ctrl-\ (SIGQUIT) and SIGKILL are the way out: they end the command at once, and its solvers with it, and what hasn't been written is lost.
 
 ## The instance
-[examples/town.json](examples/town.json) has every field. Numbers are whole, from 0 to 4,294,967,295, in any units.
+[examples/town.json](examples/town.json) has every required field. Numbers are whole, from 0 to 4,294,967,295, in any units. For an optional field, `null` counts as left out.
 
 - `trucks`: each has a `capacity`. They all leave the depot at time 0.
 - `customers`: each has a `demand`, and a window from `earliest` to `latest`, both included. They're numbered from 1.
+  - `unloading` (default 0) is how long the truck stays, from its `arrival`. Only `arrival` has to be inside the window.
 - `travel`: `travel[a][b]` is the time from place a to place b. Place 0 is the depot.
 
 ## Writing a solver

@@ -7,8 +7,11 @@ pub type Load = u32
 
 pub data Truck { capacity: Load }
 
-pub data Customer { demand: Load, earliest: Time, latest: Time }
+// A field that may be left out is optional even if it has a default, since it may also be null.
+pub data Customer { demand: Load, earliest: Time, latest: Time, unloading: Time? = none }
   where earliest <= latest, "has a window that closes before it opens"
+
+pub fn Customer.unloading_time(self) -> Time { @unloading else 0 }
 
 // Places are numbered as the matrix's rows are: the depot, and then the customers from 1.
 pub const depot = 0

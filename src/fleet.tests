@@ -12,6 +12,16 @@ test "an instance is read" {
   expect instance.travel[3][depot] == 31
 }
 
+test "unloading is optional, and null counts as left out" {
+  for (written, time) in [("7", 7), ("null", 0)] {
+    instance = parse(town_json.replace(`"demand": 4`, `"demand": 4, "unloading": ` + written))
+    expect instance.customers.map(customer => Int(customer.unloading_time())) == [time, 0, 0]
+  }
+
+  expect error_after(`"demand": 4`, `"demand": 4, "unloading": ` + each("-1", "4294967296"))
+    == `"customers[0].unloading": must be 0 to 4294967295`
+}
+
 test "a day with no customers is an instance" {
   expect parse(`{"trucks": [], "customers": [], "travel": [[0]]}`) succeeds
 }

@@ -30,15 +30,21 @@ pub spec fn load(instance: Instance, route: [Int]) -> Int {
 
 pub spec fn is_on_time(instance: Instance, route: [Int]) -> Bool {
   every stop, number in route {
-    earliest(instance, number) <= time_after(instance, route, stop + 1) <= latest(instance, number)
+    earliest(instance, number) <= arrival(instance, route, stop) <= latest(instance, number)
   }
 }
 
-// When a truck makes the last of its first `stops` stops, if it never waits longer than it has to.
+// When a truck has unloaded at its first `stops` stops, if it never waits longer than it has to.
 pub spec fn time_after(instance: Instance, route: [Int], stops: Int) -> Int {
   if not 1 <= stops <= route.size { return 0 }
+  number = route[stops - 1]
   reached = time_after(instance, route, stops - 1) + leg(instance, route, stops - 1)
-  max(reached, earliest(instance, route[stops - 1]))
+  max(reached, earliest(instance, number)) + unloading(instance, number)
+}
+
+// When it begins to unload at a stop, which is after any wait.
+pub spec fn arrival(instance: Instance, route: [Int], stop: Int) -> Int {
+  time_after(instance, route, stop + 1) - unloading(instance, route.get(stop) else 0)
 }
 
 // The travel time of all the trucks, from the depot and back to it.
@@ -77,4 +83,8 @@ pub spec fn earliest(instance: Instance, number: Int) -> Int {
 
 pub spec fn latest(instance: Instance, number: Int) -> Int {
   instance.customers.get(number - 1)?.latest else 0
+}
+
+pub spec fn unloading(instance: Instance, number: Int) -> Int {
+  instance.customers.get(number - 1)?.unloading else 0
 }

@@ -7,7 +7,8 @@ import ./rules
 // the first truck, and so on.
 pub type Route = List<Int>
 
-pub data Stop { customer: Int, arrival: Time }
+// Unloading lasts from `arrival` until `leaves`, which may be too late to fit in a Time.
+pub data Stop { customer: Int, arrival: Time, leaves: Int }
 
 // What one truck does. `load` is what it leaves the depot with.
 pub data Trip { load: Int, stops: List<Stop> }
@@ -51,12 +52,15 @@ spec fn Trip.describes(self, instance: Instance, route: [Int]) -> Bool {
 
 spec fn is_schedule(stops: [Stop], instance: Instance, route: [Int]) -> Bool {
   stops.size == route.size and every at, stop in stops {
-    stop.customer == route[at] and stop.arrival == rules.time_after(instance, route, at + 1)
+    stop.customer == route[at]
+      and stop.arrival == rules.arrival(instance, route, at)
+      and stop.leaves == rules.time_after(instance, route, at + 1)
   }
 }
 
 // What the drivers rely on, judged from the plan alone: no truck is sent out overloaded, and a
-// driver who keeps to the written times can make each journey and never finds a customer closed.
+// driver who keeps to the written times can make each journey, finishes each unloading and never
+// finds a customer closed.
 pub spec fn Plan.can_be_driven(self, instance: Instance) -> Bool {
   @trips.size <= instance.trucks.size and every truck, trip in @trips {
     trip.stops.sum(stop => rules.demand(instance, stop.customer)) <= instance.trucks[truck].capacity
@@ -66,11 +70,12 @@ pub spec fn Plan.can_be_driven(self, instance: Instance) -> Bool {
 
 spec fn can_make_stop(instance: Instance, stops: [Stop], at: Int) -> Bool {
   stop = stops.get(at) else return false
-  previous = stops.get(at - 1) else Stop { customer: 0, arrival: 0 }
+  previous = stops.get(at - 1) else Stop { customer: 0, arrival: 0, leaves: 0 }
   customer = instance.customers.get(stop.customer - 1) else return false
   journey = instance.travel.get(previous.customer)?.get(stop.customer) else return false
-  stop.arrival - previous.arrival >= journey
+  stop.arrival - previous.leaves >= journey
     and customer.earliest <= stop.arrival <= customer.latest
+    and stop.leaves - stop.arrival >= (customer.unloading else 0)
 }
 
 pub fn verify(instance: Instance, routes: [Route]) -> Plan {
@@ -135,17 +140,17 @@ fn schedule(instance: Instance, route: [Int]) -> List<Stop> {
   claim succeeds == rules.is_on_time(instance, route)
   claim if succeeds { is_schedule(result, instance, route) }
 
-  var stops = List<Stop>(), place = depot, now: Time = 0
+  var stops = List<Stop>(), place = depot, now = 0
   for at, number in route {
     invariant place == (route.get(at - 1) else depot)
       and now == rules.time_after(instance, route, at)
 
     customer = instance.customer(number)
-    arrival = max(Int(now) + instance.travel[place][number], customer.earliest)
+    arrival = max(now + instance.travel[place][number], customer.earliest)
     if arrival > customer.latest { fail Violation.late(number, arrival, customer.latest) }
-    now = Time(arrival)
+    now = arrival + customer.unloading_time()
     place = number
-    stops.push(Stop { customer: number, arrival: now })
+    stops.push(Stop { customer: number, arrival: Time(arrival), leaves: now })
   }
 
   stops

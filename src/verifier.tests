@@ -10,9 +10,12 @@ test "a feasible candidate gets its cost, loads and arrivals" {
   expect plan.trips == [
     Trip {
       load: 10,
-      stops: [Stop { customer: 1, arrival: 10 }, Stop { customer: 2, arrival: 25 }],
+      stops: [
+        Stop { customer: 1, arrival: 10, leaves: 10 },
+        Stop { customer: 2, arrival: 25, leaves: 25 },
+      ],
     },
-    Trip { load: 3, stops: [Stop { customer: 3, arrival: 30 }] },
+    Trip { load: 3, stops: [Stop { customer: 3, arrival: 30, leaves: 30 }] },
   ]
 }
 
@@ -34,10 +37,26 @@ test "each route needs a truck that's large enough" {
 }
 
 test "a wait delays the later stops, and a window includes its last moment" {
-  expect verify(town(), [[2, 3], [1]]).trips[0].stops[1] == Stop { customer: 3, arrival: 45 }
+  expect verify(town(), [[2, 3], [1]]).trips[0].stops[1]
+    == Stop { customer: 3, arrival: 45, leaves: 45 }
 
   // Without the wait at customer 2, the truck would be here at 26.
   expect verify(town(), [[2, 1], [3]]) fails Violation.late(1, 31, 30)
+}
+
+test "unloading begins after the wait, delays the later stops and costs nothing" {
+  var instance = town()
+  instance.customers[1].unloading = 1
+  expect verify(instance, [[2, 3], [1]]) fails Violation.late(3, 46, 45)
+  plan = verify(instance, [[1, 2], [3]])
+  expect plan.cost == 97 and plan.trips[0].stops[1] == Stop { customer: 2, arrival: 25, leaves: 26 }
+}
+
+test "unloading may end after the window closes" {
+  var instance = town()
+  instance.customers[2].unloading = u32.max_value()
+  expect verify(instance, [[2, 3], [1]]).trips[0].stops[1]
+    == Stop { customer: 3, arrival: 45, leaves: 4_294_967_340 }
 }
 
 test "an unused truck costs nothing" {
@@ -77,6 +96,7 @@ fn model_cost(instance: Instance, routes: [Route]) -> Int? {
 
       while clock < customer.earliest { clock += 1 }
       if clock > customer.latest or room < 0 { return none }
+      clock += customer.unloading else 0
       here = number
     }
 
@@ -86,13 +106,23 @@ fn model_cost(instance: Instance, routes: [Route]) -> Int? {
   driving
 }
 
+// Leaves the field out half of the time.
+fn maybe_below(edit rng: random.Rng, limit: Int) -> Time? {
+  if rng.below(2) == 0 { none } else { u32(rng.below(limit)) }
+}
+
 test "the verifier agrees with the model on every way to split three visits" (seed: u64) {
   var rng = random.new(seed)
   instance = Instance {
     trucks: List.filled_by(2, _ => Truck { capacity: u32(3 + rng.below(6)) }),
     customers: List.filled_by(3, _ => {
       earliest = u32(rng.below(6))
-      Customer { demand: u32(rng.below(4)), earliest, latest: earliest + u32(rng.below(9)) }
+      Customer {
+        demand: u32(rng.below(4)),
+        earliest,
+        latest: earliest + u32(rng.below(9)),
+        unloading: maybe_below(edit rng, 3),
+      }
     }),
     travel: List.filled_by(4, _ => List.filled_by(4, _ => u32(rng.below(5)))),
   }

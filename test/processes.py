@@ -68,7 +68,8 @@ def a_large_instance_reaches_every_solver_that_reads_it():
     ], deadline_seconds=8)
     answer, summary = finish(race, process_count=4, seconds_left=8)
     assert (answer["solver"], answer["cost"]) == ("./reader", 4000), summary
-    assert answer["trucks"][0]["stops"] == [{"customer": n, "arrival": n} for n in range(1, 2001)]
+    stops = answer["trucks"][0]["stops"]
+    assert stops == [{"customer": n, "arrival": n, "leaves": n} for n in range(1, 2001)]
 
 
 def floods_do_not_keep_the_instance_from_another_solver():

@@ -57,7 +57,7 @@ def ctrl_c_does_not_cut_off_the_answer():
     answer = reader.makefile().read()
     assert answer.endswith("\n"), f"the answer stops after {len(answer)} bytes"
     stops = json.loads(answer)["trucks"][0]["stops"]
-    assert stops == [{"customer": n, "arrival": n} for n in range(1, 3001)]
+    assert stops == [{"customer": n, "arrival": n, "leaves": n} for n in range(1, 3001)]
     assert race.stderr.read() == "./quick: 1 verified, 0 rejected, finished\n"
     assert race.wait() == -signal.SIGINT, race.returncode
 
