@@ -5,12 +5,12 @@ Runs several route solvers at once on one fleet instance, verifies every candida
     stet build -o tmp/portfolio
     tmp/portfolio examples/town.json examples/greedy.py examples/guess.py --deadline 2s
 
-The answer is one line of JSON on standard output, shown wrapped here. `cost` is the total travel time, `trucks` is in the instance's order, `arrival` is after any wait for the window to open, and a stop's `leaves` is when its unloading ends.
+The answer is one line of JSON on standard output, shown wrapped here. `cost` is the total travel time, and `trucks` is in the instance's order. A truck's `leaves` and `returns` are its times at the depot, and both are `null` if its route is empty. A stop's `arrival` is after any wait for the window to open, and its `leaves` is when the unloading ends. Times above 4,294,967,295 are written exactly.
 
     {"solver":"examples/guess.py","found_after_ms":21,"cost":92,"trucks":[
-      {"load":9,"stops":[
+      {"load":9,"leaves":5,"returns":76,"stops":[
         {"customer":2,"arrival":25,"leaves":25},{"customer":3,"arrival":45,"leaves":45}]},
-      {"load":4,"stops":[{"customer":1,"arrival":10,"leaves":10}]}]}
+      {"load":4,"leaves":0,"returns":21,"stops":[{"customer":1,"arrival":10,"leaves":10}]}]}
 
 Standard error then says how each solver ended, how many of its candidates were verified and rejected, and why the first was rejected.
 
@@ -21,7 +21,9 @@ Once the solvers have started, Ctrl-C, SIGTERM and SIGHUP do no more than end th
 ## The instance
 [examples/town.json](examples/town.json) has every required field. Numbers are whole, from 0 to 4,294,967,295, in any units. For an optional field, `null` counts as left out.
 
-- `trucks`: each has a `capacity`. They all leave the depot at time 0.
+- `trucks`: each has a `capacity`.
+  - `shift_start` (default 0) is the earliest that it may leave the depot.
+  - `shift_end` (default none) is the latest that it may be back. A shift that ends before it starts is refused.
 - `customers`: each has a `demand`, and a window from `earliest` to `latest`, both included. They're numbered from 1.
   - `unloading` (default 0) is how long the truck stays, from its `arrival`. Only `arrival` has to be inside the window.
 - `travel`: `travel[a][b]` is the time from place a to place b. Place 0 is the depot.

@@ -1,13 +1,17 @@
 // The fleet instance: the trucks, the customers and the travel times between them.
 import json { Json }
 
-// Times and loads are in whatever units the planner uses. A time counts from when the trucks leave.
+// Times and loads are in whatever units the planner uses. All trucks and windows share one clock.
 pub type Time = u32
 pub type Load = u32
 
-pub data Truck { capacity: Load }
-
 // A field that may be left out is optional even if it has a default, since it may also be null.
+pub data Truck { capacity: Load, shift_start: Time? = none, shift_end: Time? = none }
+  where shift_end is not some(end) or (shift_start else 0) <= end,
+    "has a shift that ends before it starts"
+
+pub fn Truck.earliest_departure(self) -> Time { @shift_start else 0 }
+
 pub data Customer { demand: Load, earliest: Time, latest: Time, unloading: Time? = none }
   where earliest <= latest, "has a window that closes before it opens"
 

@@ -22,6 +22,23 @@ test "unloading is optional, and null counts as left out" {
     == `"customers[0].unloading": must be 0 to 4294967295`
 }
 
+test "a shift may be one moment or open at either end, but not backward" {
+  shift = each(
+    `"shift_start": 10, "shift_end": 10`,
+    `"shift_start": 4294967295, "shift_end": null`,
+    `"shift_start": null, "shift_end": 0`,
+  )
+  expect error_after(`"capacity": 6`, `"capacity": 6, ` + shift) == "no error"
+  expect error_after(`"capacity": 6`, `"capacity": 6, "shift_start": 10, "shift_end": 9`)
+    == `"trucks[1]": has a shift that ends before it starts`
+}
+
+test "a truck's limits have to be in range" {
+  field = each("shift_start", "shift_end")
+  expect error_after(`"capacity": 6`, "\"capacity\": 6, \"{field}\": {each(-1, 4294967296)}")
+    == "\"trucks[1].{field}\": must be 0 to 4294967295"
+}
+
 test "a day with no customers is an instance" {
   expect parse(`{"trucks": [], "customers": [], "travel": [[0]]}`) succeeds
 }

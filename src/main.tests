@@ -41,9 +41,10 @@ test "the answer has the routes, the solver and the time" {
     expect result.exit_code == 0
     expect result.stdout
       == `{"solver":"only","found_after_ms":2000,"cost":97,"trucks":[`
-        + `{"load":10,"stops":[`
+        + `{"load":10,"leaves":0,"returns":46,"stops":[`
         + `{"customer":1,"arrival":10,"leaves":10},{"customer":2,"arrival":25,"leaves":25}]},`
-        + `{"load":3,"stops":[{"customer":3,"arrival":30,"leaves":30}]}]}`
+        + `{"load":3,"leaves":0,"returns":61,"stops":[`
+        + `{"customer":3,"arrival":30,"leaves":30}]}]}`
         + "\n"
   })
 }
@@ -171,9 +172,10 @@ test "NaN and the infinities are allowed in a candidate's ignored fields" {
     expect result.exit_code == 0
     expect result.stdout.cut_text(`"cost":`).1
       == `92,"trucks":[`
-        + `{"load":9,"stops":[`
+        + `{"load":9,"leaves":5,"returns":76,"stops":[`
         + `{"customer":2,"arrival":25,"leaves":25},{"customer":3,"arrival":45,"leaves":45}]},`
-        + `{"load":4,"stops":[{"customer":1,"arrival":10,"leaves":10}]}]}`
+        + `{"load":4,"leaves":0,"returns":21,"stops":[`
+        + `{"customer":1,"arrival":10,"leaves":10}]}]}`
         + "\n"
   })
 }

@@ -1,12 +1,13 @@
 // What it means for routes to be feasible, and what they cost, in the spec's words. This is only
 // for claims. It calls none of the verifier's code, so that one slip can't change both.
-import ./fleet { Instance }
+import ./fleet { Instance, Truck }
 
 pub spec fn is_feasible(instance: Instance, routes: [List<Int>]) -> Bool {
   routes.size <= instance.trucks.size
     and visits_each_customer_once(instance, routes)
     and every truck, route in routes {
-      load(instance, route) <= instance.trucks[truck].capacity and is_on_time(instance, route)
+      load(instance, route) <= instance.trucks[truck].capacity
+        and is_on_time(instance, instance.trucks[truck], route)
     }
 }
 
@@ -28,23 +29,58 @@ pub spec fn load(instance: Instance, route: [Int]) -> Int {
   route.sum(number => demand(instance, number))
 }
 
-pub spec fn is_on_time(instance: Instance, route: [Int]) -> Bool {
+// A truck with an empty route stays home, and breaks no limit.
+pub spec fn is_on_time(instance: Instance, truck: Truck, route: [Int]) -> Bool {
+  route.size == 0 or any departure: Int { can_leave_at(instance, truck, route, departure) }
+}
+
+pub spec fn can_leave_at(instance: Instance, truck: Truck, route: [Int], departure: Int) -> Bool {
+  meets_windows(instance, route, departure)
+    and is_within_shift(truck, departure, return_time(instance, route, departure))
+}
+
+pub spec fn meets_windows(instance: Instance, route: [Int], departure: Int) -> Bool {
   every stop, number in route {
-    earliest(instance, number) <= arrival(instance, route, stop) <= latest(instance, number)
+    earliest(instance, number)
+      <= arrival(instance, route, departure, stop)
+      <= latest(instance, number)
   }
 }
 
+pub spec fn is_within_shift(truck: Truck, leaves: Int, back: Int) -> Bool {
+  leaves >= (truck.shift_start else 0) and if truck.shift_end is some(end) { back <= end }
+}
+
+// The truck leaves at the earliest time that it can without waiting at its first stop.
+pub spec fn is_chosen(instance: Instance, truck: Truck, route: [Int], departure: Int) -> Bool {
+  can_leave_at(instance, truck, route, departure)
+    and not waits_at_first_stop(instance, route, departure)
+    and every other: Int {
+      if other < departure and can_leave_at(instance, truck, route, other) {
+        waits_at_first_stop(instance, route, other)
+      }
+    }
+}
+
+pub spec fn waits_at_first_stop(instance: Instance, route: [Int], departure: Int) -> Bool {
+  arrival(instance, route, departure, 0) > departure + leg(instance, route, 0)
+}
+
 // When a truck has unloaded at its first `stops` stops, if it never waits longer than it has to.
-pub spec fn time_after(instance: Instance, route: [Int], stops: Int) -> Int {
-  if not 1 <= stops <= route.size { return 0 }
+pub spec fn time_after(instance: Instance, route: [Int], departure: Int, stops: Int) -> Int {
+  if not 1 <= stops <= route.size { return departure }
   number = route[stops - 1]
-  reached = time_after(instance, route, stops - 1) + leg(instance, route, stops - 1)
+  reached = time_after(instance, route, departure, stops - 1) + leg(instance, route, stops - 1)
   max(reached, earliest(instance, number)) + unloading(instance, number)
 }
 
 // When it begins to unload at a stop, which is after any wait.
-pub spec fn arrival(instance: Instance, route: [Int], stop: Int) -> Int {
-  time_after(instance, route, stop + 1) - unloading(instance, route.get(stop) else 0)
+pub spec fn arrival(instance: Instance, route: [Int], departure: Int, stop: Int) -> Int {
+  time_after(instance, route, departure, stop + 1) - unloading(instance, route.get(stop) else 0)
+}
+
+pub spec fn return_time(instance: Instance, route: [Int], departure: Int) -> Int {
+  time_after(instance, route, departure, route.size) + leg(instance, route, route.size)
 }
 
 // The travel time of all the trucks, from the depot and back to it.

@@ -1,6 +1,7 @@
 // Checks a candidate against the instance. Nothing that a solver says is trusted but the order of
 // its visits, so the times, the loads and the cost are all worked out here.
-import ./fleet { Instance, Time, depot }
+import json { Json }
+import ./fleet { Instance, Time, Truck, depot }
 import ./rules
 
 // The numbers of the customers that one truck visits, in order. A candidate's first route is for
@@ -10,8 +11,10 @@ pub type Route = List<Int>
 // Unloading lasts from `arrival` until `leaves`, which may be too late to fit in a Time.
 pub data Stop { customer: Int, arrival: Time, leaves: Int }
 
-// What one truck does. `load` is what it leaves the depot with.
-pub data Trip { load: Int, stops: List<Stop> }
+// What one truck does. `load` is what it leaves the depot with. If it stays home, it has no times.
+pub data Trip { load: Int, leaves: Int?, returns: Int?, stops: List<Stop> }
+
+Trip is Json { writes_null = true }
 
 // A verified candidate. Only `verify` can make one.
 pub type Plan { pub readonly cost: Int, pub readonly trips: List<Trip> }
@@ -24,6 +27,7 @@ pub type Violation =
   | not_visited(Int)
   | overloaded(truck: Int, load: Int, capacity: Int)
   | late(customer: Int, arrival: Int, latest: Int)
+  | back_late(truck: Int, returns: Int, shift_end: Int)
 
 Violation is Shown {
   fn text(self) -> LogLine {
@@ -35,45 +39,70 @@ Violation is Shown {
       :overloaded(truck, load, capacity) => "truck {truck} carries {load}, and holds {capacity}"
       :late(customer, arrival, latest) =>
         "customer {customer} is reached at {arrival}, and closes at {latest}"
+      :back_late(truck, returns, shift_end) =>
+        "truck {truck} is back at {returns}, and its shift ends at {shift_end}"
     }
   }
 }
 
-// A plan describes these routes if it has their cost, and each one's load and stops.
+// A plan describes these routes if it has their cost, and each one's load and times.
 pub spec fn Plan.describes(self, instance: Instance, routes: [Route]) -> Bool {
   @cost == rules.cost(instance, routes)
-    and @trips.size == routes.size
-    and every truck, trip in @trips { trip.describes(instance, routes[truck]) }
+    and @trips.size == routes.size <= instance.trucks.size
+    and every index, trip in @trips {
+      trip.describes(instance, instance.trucks[index], routes[index])
+    }
 }
 
-spec fn Trip.describes(self, instance: Instance, route: [Int]) -> Bool {
-  @load == rules.load(instance, route) and is_schedule(@stops, instance, route)
+spec fn Trip.describes(self, instance: Instance, truck: Truck, route: [Int]) -> Bool {
+  @load == rules.load(instance, route)
+    and if route.size == 0 {
+      @stays_home()
+    } else {
+      @leaves is some(departure)
+        and rules.is_chosen(instance, truck, route, departure)
+        and is_schedule(@stops, instance, route, departure)
+        and @returns is some(back)
+        and back == rules.return_time(instance, route, departure)
+    }
 }
 
-spec fn is_schedule(stops: [Stop], instance: Instance, route: [Int]) -> Bool {
+spec fn Trip.stays_home(self) -> Bool { @stops.size == 0 and @leaves is none and @returns is none }
+
+spec fn is_schedule(stops: [Stop], instance: Instance, route: [Int], departure: Int) -> Bool {
   stops.size == route.size and every at, stop in stops {
     stop.customer == route[at]
-      and stop.arrival == rules.arrival(instance, route, at)
-      and stop.leaves == rules.time_after(instance, route, at + 1)
+      and stop.arrival == rules.arrival(instance, route, departure, at)
+      and stop.leaves == rules.time_after(instance, route, departure, at + 1)
   }
 }
 
 // What the drivers rely on, judged from the plan alone: no truck is sent out overloaded, and a
-// driver who keeps to the written times can make each journey, finishes each unloading and never
-// finds a customer closed.
+// driver who keeps to the written times can make each journey, finishes each unloading, never finds
+// a customer closed and stays within their hours.
 pub spec fn Plan.can_be_driven(self, instance: Instance) -> Bool {
-  @trips.size <= instance.trucks.size and every truck, trip in @trips {
-    trip.stops.sum(stop => rules.demand(instance, stop.customer)) <= instance.trucks[truck].capacity
-      and every at in 0..trip.stops.size { can_make_stop(instance, trip.stops, at) }
-  }
+  @trips.size <= instance.trucks.size
+    and every index, trip in @trips { trip.can_be_driven(instance, instance.trucks[index]) }
 }
 
-spec fn can_make_stop(instance: Instance, stops: [Stop], at: Int) -> Bool {
+spec fn Trip.can_be_driven(self, instance: Instance, truck: Truck) -> Bool {
+  last_stop = @stops.last() else return @stays_home()
+  leaves = @leaves else return false
+  back = @returns else return false
+  journey_home = instance.travel.get(last_stop.customer)?.get(0) else return false
+  @stops.sum(stop => rules.demand(instance, stop.customer)) <= truck.capacity
+    and (every at in 0..@stops.size { can_make_stop(instance, leaves, @stops, at) })
+    and back - last_stop.leaves >= journey_home
+    and (truck.shift_start else 0) <= leaves
+    and if truck.shift_end is some(end) { back <= end }
+}
+
+spec fn can_make_stop(instance: Instance, departure: Int, stops: [Stop], at: Int) -> Bool {
   stop = stops.get(at) else return false
-  previous = stops.get(at - 1) else Stop { customer: 0, arrival: 0, leaves: 0 }
+  previous = stops.get(at - 1)
   customer = instance.customers.get(stop.customer - 1) else return false
-  journey = instance.travel.get(previous.customer)?.get(stop.customer) else return false
-  stop.arrival - previous.leaves >= journey
+  journey = instance.travel.get(previous?.customer else 0)?.get(stop.customer) else return false
+  stop.arrival - (previous?.leaves else departure) >= journey
     and customer.earliest <= stop.arrival <= customer.latest
     and stop.leaves - stop.arrival >= (customer.unloading else 0)
 }
@@ -92,15 +121,13 @@ pub fn verify(instance: Instance, routes: [Route]) -> Plan {
   for index, route in routes {
     invariant cost == rules.cost(instance, routes[..index]) and trips.size == index
     invariant every truck in 0..index {
-      trips[truck].describes(instance, routes[truck])
+      trips[truck].describes(instance, instance.trucks[truck], routes[truck])
+        and trips[truck].can_be_driven(instance, instance.trucks[truck])
         and trips[truck].load <= instance.trucks[truck].capacity
-        and rules.is_on_time(instance, routes[truck])
+        and rules.is_on_time(instance, instance.trucks[truck], routes[truck])
     }
 
-    load = route.sum(number => Int(instance.customer(number).demand))
-    capacity = instance.trucks[index].capacity
-    if load > capacity { fail Violation.overloaded(index + 1, load, capacity) }
-    trips.push(Trip { load, stops: schedule(instance, route) })
+    trips.push(plan_trip(instance, instance.trucks[index], index + 1, route))
     cost += travel_time(instance, route)
   }
 
@@ -134,16 +161,44 @@ fn check_visits(instance: Instance, routes: [Route]) {
   if is_visited.find(false) is some(index) { fail Violation.not_visited(index + 1) }
 }
 
-// Works out when the truck serves each customer. If it's early, it waits for the window to open.
-fn schedule(instance: Instance, route: [Int]) -> List<Stop> {
+// Checks one truck's load and times, and chooses when it leaves.
+fn plan_trip(instance: Instance, truck: Truck, truck_number: Int, route: [Int]) -> Trip {
   proved require rules.has_only_customers(instance, route)
-  claim succeeds == rules.is_on_time(instance, route)
-  claim if succeeds { is_schedule(result, instance, route) }
+  claim succeeds
+    == (rules.load(instance, route) <= truck.capacity and rules.is_on_time(instance, truck, route))
+  claim if succeeds { result.describes(instance, truck, route) }
+  claim if succeeds { result.can_be_driven(instance, truck) }
 
-  var stops = List<Stop>(), place = depot, now = 0
+  load = route.sum(number => Int(instance.customer(number).demand))
+  if load > truck.capacity {
+    fail Violation.overloaded(truck_number, load, truck.capacity)
+  }
+
+  if route.is_empty() { return Trip { load, leaves: none, returns: none, stops: [] } }
+
+  // No departure reaches a customer or gets back sooner than the earliest one does.
+  stops = schedule(instance, route, truck.earliest_departure())
+  last_stop = stops[stops.size - 1]
+  returns = last_stop.leaves + instance.travel[last_stop.customer][depot]
+  if truck.shift_end is some(end) and returns > end {
+    fail Violation.back_late(truck_number, returns, end)
+  }
+
+  // Any wait at the first stop is spent at the depot instead, which changes no other time.
+  leaves = Int(stops[0].arrival) - instance.travel[depot][route[0]]
+  Trip { load, leaves, returns, stops }
+}
+
+// Works out when the truck serves each customer. If it's early, it waits for the window to open.
+fn schedule(instance: Instance, route: [Int], departure: Int) -> List<Stop> {
+  proved require rules.has_only_customers(instance, route)
+  claim succeeds == rules.meets_windows(instance, route, departure)
+  claim if succeeds { is_schedule(result, instance, route, departure) }
+
+  var stops = List<Stop>(), place = depot, now = departure
   for at, number in route {
     invariant place == (route.get(at - 1) else depot)
-      and now == rules.time_after(instance, route, at)
+      and now == rules.time_after(instance, route, departure, at)
 
     customer = instance.customer(number)
     arrival = max(now + instance.travel[place][number], customer.earliest)

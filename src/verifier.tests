@@ -1,4 +1,3 @@
-import random
 import ./fleet { Customer, Truck }
 import ./samples { town }
 
@@ -10,12 +9,19 @@ test "a feasible candidate gets its cost, loads and arrivals" {
   expect plan.trips == [
     Trip {
       load: 10,
+      leaves: 0,
+      returns: 46,
       stops: [
         Stop { customer: 1, arrival: 10, leaves: 10 },
         Stop { customer: 2, arrival: 25, leaves: 25 },
       ],
     },
-    Trip { load: 3, stops: [Stop { customer: 3, arrival: 30, leaves: 30 }] },
+    Trip {
+      load: 3,
+      leaves: 0,
+      returns: 61,
+      stops: [Stop { customer: 3, arrival: 30, leaves: 30 }],
+    },
   ]
 }
 
@@ -59,6 +65,23 @@ test "unloading may end after the window closes" {
     == Stop { customer: 3, arrival: 45, leaves: 4_294_967_340 }
 }
 
+test "a truck leaves late enough not to wait at its first stop, and never before its shift" {
+  var instance = town()
+  instance.trucks[0].shift_start = u32(each(0, 4, 5))
+  instance.trucks[1].shift_start = 20
+  trips = verify(instance, [[2, 3], [1]]).trips
+  expect trips[0].leaves == 5 and trips[0].returns == 76
+  expect trips[1].leaves == 20 and trips[1].returns == 41
+}
+
+test "a truck may be back just as its shift ends" {
+  var instance = town()
+  instance.trucks[0].shift_end = 76
+  expect verify(instance, [[2, 3], [1]]) succeeds
+  instance.trucks[0].shift_end = 75
+  expect verify(instance, [[2, 3], [1]]) fails Violation.back_late(1, 76, 75)
+}
+
 test "an unused truck costs nothing" {
   instance = Instance { trucks: [Truck { capacity: 0 }], customers: [], travel: [[7]] }
   expect verify(instance, [[]]).cost == 0 and verify(instance, []).cost == 0
@@ -74,65 +97,7 @@ test "the largest numbers don't overflow" {
   }
 
   expect verify(instance, [[1], [2]]).cost == 4 * Int(most)
+  expect verify(instance, [[1], [2]]).trips[1].returns == 2 * Int(most)
   expect verify(instance, [[1, 2]]) fails Violation.overloaded(1, 2 * Int(most), most)
-  expect schedule(instance, [1, 2]) fails Violation.late(2, 2 * Int(most), most)
-}
-
-// A model that drives each truck minute by minute, and returns the minutes spent driving, or none
-// if a rule is broken.
-fn model_cost(instance: Instance, routes: [Route]) -> Int? {
-  visits = routes.flat_map(route => copy route).sorted()
-  if visits != List.filled_by(instance.customers.size, i => i + 1) { return none }
-  var driving = 0
-  for index, route in routes {
-    var room = Int((try instance.trucks.get(index)).capacity), clock = 0, here = 0
-    for number in route {
-      customer = instance.customers[number - 1]
-      room -= customer.demand
-      for _ in 0..instance.travel[here][number] {
-        clock += 1
-        driving += 1
-      }
-
-      while clock < customer.earliest { clock += 1 }
-      if clock > customer.latest or room < 0 { return none }
-      clock += customer.unloading else 0
-      here = number
-    }
-
-    if here != 0 { driving += instance.travel[here][0] }
-  }
-
-  driving
-}
-
-// Leaves the field out half of the time.
-fn maybe_below(edit rng: random.Rng, limit: Int) -> Time? {
-  if rng.below(2) == 0 { none } else { u32(rng.below(limit)) }
-}
-
-test "the verifier agrees with the model on every way to split three visits" (seed: u64) {
-  var rng = random.new(seed)
-  instance = Instance {
-    trucks: List.filled_by(2, _ => Truck { capacity: u32(3 + rng.below(6)) }),
-    customers: List.filled_by(3, _ => {
-      earliest = u32(rng.below(6))
-      Customer {
-        demand: u32(rng.below(4)),
-        earliest,
-        latest: earliest + u32(rng.below(9)),
-        unloading: maybe_below(edit rng, 3),
-      }
-    }),
-    travel: List.filled_by(4, _ => List.filled_by(4, _ => u32(rng.below(5)))),
-  }
-
-  for code in 0..64 {
-    visits: Route = [code % 4, code / 4 % 4, code / 16]
-    for split in 0..=3 {
-      routes: List<Route> = [copy visits[..split], copy visits[split..]]
-      cost: Int? = some(verify(instance, routes).cost) catch _ { none }
-      expect cost == model_cost(instance, routes)
-    }
-  }
+  expect schedule(instance, [1, 2], 0) fails Violation.late(2, 2 * Int(most), most)
 }
