@@ -24,6 +24,7 @@ Once the solvers have started, Ctrl-C, SIGTERM and SIGHUP do no more than end th
 - `trucks`: each has a `capacity`.
   - `shift_start` (default 0) is the earliest that it may leave the depot.
   - `shift_end` (default none) is the latest that it may be back. A shift that ends before it starts is refused.
+  - `max_duration` (default none) is the longest that it may be out, from leaving to being back, with waits and unloading.
 - `customers`: each has a `demand`, and a window from `earliest` to `latest`, both included. They're numbered from 1.
   - `unloading` (default 0) is how long the truck stays, from its `arrival`. Only `arrival` has to be inside the window.
 - `travel`: `travel[a][b]` is the time from place a to place b. Place 0 is the depot.

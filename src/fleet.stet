@@ -6,7 +6,12 @@ pub type Time = u32
 pub type Load = u32
 
 // A field that may be left out is optional even if it has a default, since it may also be null.
-pub data Truck { capacity: Load, shift_start: Time? = none, shift_end: Time? = none }
+pub data Truck {
+  capacity: Load,
+  shift_start: Time? = none,
+  shift_end: Time? = none,
+  max_duration: Time? = none,
+}
   where shift_end is not some(end) or (shift_start else 0) <= end,
     "has a shift that ends before it starts"
 

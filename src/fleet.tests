@@ -34,7 +34,7 @@ test "a shift may be one moment or open at either end, but not backward" {
 }
 
 test "a truck's limits have to be in range" {
-  field = each("shift_start", "shift_end")
+  field = each("shift_start", "shift_end", "max_duration")
   expect error_after(`"capacity": 6`, "\"capacity\": 6, \"{field}\": {each(-1, 4294967296)}")
     == "\"trucks[1].{field}\": must be 0 to 4294967295"
 }

@@ -64,7 +64,12 @@ fn model_trip(instance: Instance, index: Int, route: [Int]) -> (Trip, Int) {
     fail days[0].first_late else Violation.back_late(index + 1, days[0].clock, end)
   }
 
-  chosen = on_time.first_where(day => not day.has_first_wait) else panic("it always has to wait")
+  limit = Int(truck.max_duration else Time.max_value())
+  shortest = on_time.map(day => day.clock - day.leaves).min() else panic("some day is on time")
+  if shortest > limit { fail Violation.out_too_long(index + 1, shortest, limit) }
+
+  chosen = on_time.first_where(day => day.clock - day.leaves <= limit and not day.has_first_wait)
+    else panic("it always has to wait")
   (Trip { load, leaves: chosen.leaves, returns: chosen.clock, stops: chosen.stops }, chosen.driving)
 }
 
@@ -118,6 +123,7 @@ test "the verifier agrees with the model on every way to split three visits" (se
       capacity: u32(3 + rng.below(6)),
       shift_start: maybe(edit rng, 0, 4),
       shift_end: maybe(edit rng, 3, 15),
+      max_duration: maybe(edit rng, 0, 15),
     }),
     customers: List.filled_by(3, _ => {
       earliest = u32(rng.below(6))
@@ -136,5 +142,31 @@ test "the verifier agrees with the model on every way to split three visits" (se
     for split in 0..=3 {
       expect_agreement(instance, [copy visits[..split], copy visits[split..]])
     }
+  }
+}
+
+// The windows open roughly in the route's order, so that it's often on time and often has to wait.
+test "the verifier agrees with the model on one route, under every max_duration" (seed: u64) {
+  var rng = random.new(seed)
+  size = 1 + rng.below(5)
+  var instance = Instance {
+    trucks: [
+      Truck { capacity: 0, shift_start: maybe(edit rng, 0, 8), shift_end: maybe(edit rng, 7, 40) },
+    ],
+    customers: List.filled_by(size, index => {
+      earliest = u32(6 * index + rng.below(12))
+      Customer {
+        demand: 0,
+        earliest,
+        latest: earliest + u32(rng.below(16)),
+        unloading: maybe(edit rng, 0, 4),
+      }
+    }),
+    travel: List.filled_by(size + 1, _ => List.filled_by(size + 1, _ => u32(rng.below(5)))),
+  }
+
+  for limit in 0..end_of_day {
+    instance.trucks[0].max_duration = Time(limit)
+    expect_agreement(instance, [List.filled_by(size, index => index + 1)])
   }
 }

@@ -37,6 +37,7 @@ pub spec fn is_on_time(instance: Instance, truck: Truck, route: [Int]) -> Bool {
 pub spec fn can_leave_at(instance: Instance, truck: Truck, route: [Int], departure: Int) -> Bool {
   meets_windows(instance, route, departure)
     and is_within_shift(truck, departure, return_time(instance, route, departure))
+    and if truck.max_duration is some(limit) { duration(instance, route, departure) <= limit }
 }
 
 pub spec fn meets_windows(instance: Instance, route: [Int], departure: Int) -> Bool {
@@ -81,6 +82,11 @@ pub spec fn arrival(instance: Instance, route: [Int], departure: Int, stop: Int)
 
 pub spec fn return_time(instance: Instance, route: [Int], departure: Int) -> Int {
   time_after(instance, route, departure, route.size) + leg(instance, route, route.size)
+}
+
+// How long it's out, with waits and unloading.
+pub spec fn duration(instance: Instance, route: [Int], departure: Int) -> Int {
+  return_time(instance, route, departure) - departure
 }
 
 // The travel time of all the trucks, from the depot and back to it.

@@ -28,6 +28,7 @@ pub type Violation =
   | overloaded(truck: Int, load: Int, capacity: Int)
   | late(customer: Int, arrival: Int, latest: Int)
   | back_late(truck: Int, returns: Int, shift_end: Int)
+  | out_too_long(truck: Int, shortest: Int, max_duration: Int)
 
 Violation is Shown {
   fn text(self) -> LogLine {
@@ -41,6 +42,8 @@ Violation is Shown {
         "customer {customer} is reached at {arrival}, and closes at {latest}"
       :back_late(truck, returns, shift_end) =>
         "truck {truck} is back at {returns}, and its shift ends at {shift_end}"
+      :out_too_long(truck, shortest, max_duration) =>
+        "truck {truck} is out for at least {shortest}, and may be out for {max_duration}"
     }
   }
 }
@@ -94,7 +97,8 @@ spec fn Trip.can_be_driven(self, instance: Instance, truck: Truck) -> Bool {
     and (every at in 0..@stops.size { can_make_stop(instance, leaves, @stops, at) })
     and back - last_stop.leaves >= journey_home
     and (truck.shift_start else 0) <= leaves
-    and if truck.shift_end is some(end) { back <= end }
+    and (if truck.shift_end is some(end) { back <= end })
+    and (if truck.max_duration is some(limit) { back - leaves <= limit })
 }
 
 spec fn can_make_stop(instance: Instance, departure: Int, stops: [Stop], at: Int) -> Bool {
@@ -177,7 +181,7 @@ fn plan_trip(instance: Instance, truck: Truck, truck_number: Int, route: [Int]) 
   if route.is_empty() { return Trip { load, leaves: none, returns: none, stops: [] } }
 
   // No departure reaches a customer or gets back sooner than the earliest one does.
-  stops = schedule(instance, route, truck.earliest_departure())
+  var stops = schedule(instance, route, truck.earliest_departure())
   last_stop = stops[stops.size - 1]
   returns = last_stop.leaves + instance.travel[last_stop.customer][depot]
   if truck.shift_end is some(end) and returns > end {
@@ -185,8 +189,35 @@ fn plan_trip(instance: Instance, truck: Truck, truck_number: Int, route: [Int]) 
   }
 
   // Any wait at the first stop is spent at the depot instead, which changes no other time.
-  leaves = Int(stops[0].arrival) - instance.travel[depot][route[0]]
+  var leaves = Int(stops[0].arrival) - instance.travel[depot][route[0]]
+  if truck.max_duration is some(limit) and returns - leaves > limit {
+    shortest = shortest_day(instance, route, returns)
+    if shortest > limit { fail Violation.out_too_long(truck_number, shortest, limit) }
+
+    // This only cuts waits, so the truck is back at the same time.
+    leaves = returns - limit
+    stops = schedule(instance, route, leaves)
+  }
+
   Trip { load, leaves, returns, stops }
+}
+
+// The shortest time that the truck can be out, if it can't be back before `soonest_return`. Leaving
+// later shortens its day until no wait is left, or until a customer would have closed.
+fn shortest_day(instance: Instance, route: [Int], soonest_return: Int) -> Int {
+  proved require rules.has_only_customers(instance, route)
+
+  var shortest = 0, busy = 0, place = depot
+  for number in route {
+    customer = instance.customer(number)
+    busy += instance.travel[place][number]
+    last_departure = customer.latest - busy
+    shortest = max(shortest, soonest_return - last_departure)
+    busy += customer.unloading_time()
+    place = number
+  }
+
+  max(shortest, busy + instance.travel[place][depot])
 }
 
 // Works out when the truck serves each customer. If it's early, it waits for the window to open.

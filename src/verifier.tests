@@ -82,6 +82,47 @@ test "a truck may be back just as its shift ends" {
   expect verify(instance, [[2, 3], [1]]) fails Violation.back_late(1, 76, 75)
 }
 
+test "a truck leaves just late enough to keep to its max_duration, by cutting a later wait" {
+  var instance = town()
+  (limit, leaves) = each((47, 0), (46, 0), (45, 1), (36, 10))
+  instance.trucks[0].max_duration = u32(limit)
+  trip = verify(instance, [[1, 2], [3]]).trips[0]
+  expect trip.leaves == leaves and trip.returns == 46
+  expect trip.stops.map(stop => Int(stop.arrival)) == [leaves + 10, 25]
+}
+
+test "a day can't be shorter than its work, or than a closing window lets it be" {
+  var instance = town()
+  instance.trucks[0].max_duration = 35
+  expect verify(instance, [[1, 2], [3]]) fails Violation.out_too_long(1, 36, 35)
+  instance.customers[0].latest = 12
+  expect verify(instance, [[1, 2], [3]]) fails Violation.out_too_long(1, 44, 35)
+}
+
+test "the reason is the first of a truck's load, windows, shift and max_duration" {
+  var instance = town()
+  instance.trucks = [
+    Truck { capacity: 8, shift_start: 21, shift_end: 30, max_duration: 0 },
+    Truck { capacity: 0 },
+  ]
+  routes: List<Route> = [[2, 3], [1]]
+  expect verify(instance, routes) fails Violation.overloaded(1, 9, 8)
+  instance.trucks[0].capacity = 9
+  expect verify(instance, routes) fails Violation.late(2, 41, 40)
+  instance.trucks[0].shift_start = none
+  expect verify(instance, routes) fails Violation.back_late(1, 76, 30)
+  instance.trucks[0].shift_end = none
+  expect verify(instance, routes) fails Violation.out_too_long(1, 71, 0)
+  instance.trucks[0].max_duration = none
+  expect verify(instance, routes) fails Violation.overloaded(2, 4, 0)
+}
+
+test "a truck with an empty route stays home, and breaks no limit" {
+  truck = Truck { capacity: 0, shift_start: 5, shift_end: 5, max_duration: 0 }
+  instance = Instance { trucks: [truck], customers: [], travel: [[7]] }
+  expect verify(instance, [[]]).trips == [Trip { load: 0, leaves: none, returns: none, stops: [] }]
+}
+
 test "an unused truck costs nothing" {
   instance = Instance { trucks: [Truck { capacity: 0 }], customers: [], travel: [[7]] }
   expect verify(instance, [[]]).cost == 0 and verify(instance, []).cost == 0
