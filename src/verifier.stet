@@ -1,5 +1,7 @@
 // Checks a candidate against the instance. Nothing that a solver says is trusted but the order of
 // its visits, so the times, the loads and the cost are all worked out here.
+part proofs/departures
+
 import json { Json }
 import ./fleet { Instance, Time, Truck, depot }
 import ./rules
@@ -181,38 +183,74 @@ fn plan_trip(instance: Instance, truck: Truck, truck_number: Int, route: [Int]) 
   if route.is_empty() { return Trip { load, leaves: none, returns: none, stops: [] } }
 
   // No departure reaches a customer or gets back sooner than the earliest one does.
+  spec start = Int(truck.earliest_departure())
+  prove every later: Int {
+    if later >= start {
+      rules.meets_windows(instance, route, later)
+          == (rules.meets_windows(instance, route, start)
+            and later <= last_departure(instance, route, route.size - 1))
+        and rules.return_time(instance, route, later) == max(
+          rules.return_time(instance, route, start),
+          later + time_to_reach(instance, route, route.size),
+        )
+    }
+  } by {
+    day_when_later(instance, route, start, later)
+  }
+
   var stops = schedule(instance, route, truck.earliest_departure())
   last_stop = stops[stops.size - 1]
-  returns = last_stop.leaves + instance.travel[last_stop.customer][depot]
-  if truck.shift_end is some(end) and returns > end {
-    fail Violation.back_late(truck_number, returns, end)
+  back = last_stop.leaves + instance.travel[last_stop.customer][depot]
+  if truck.shift_end is some(end) and back > end {
+    fail Violation.back_late(truck_number, back, end)
   }
 
   // Any wait at the first stop is spent at the depot instead, which changes no other time.
   var leaves = Int(stops[0].arrival) - instance.travel[depot][route[0]]
-  if truck.max_duration is some(limit) and returns - leaves > limit {
-    shortest = shortest_day(instance, route, returns)
+  proof first_wait_is_spare(instance, route, start, leaves)
+  prove back == rules.return_time(instance, route, start)
+  prove rules.meets_windows(instance, route, leaves)
+  prove is_schedule(stops, instance, route, leaves)
+  prove back == rules.return_time(instance, route, leaves)
+  if truck.max_duration is some(limit) and back - leaves > limit {
+    shortest = shortest_day(instance, route, back)
     if shortest > limit { fail Violation.out_too_long(truck_number, shortest, limit) }
 
     // This only cuts waits, so the truck is back at the same time.
-    leaves = returns - limit
+    leaves = back - limit
     stops = schedule(instance, route, leaves)
   }
 
-  Trip { load, leaves, returns, stops }
+  prove back == rules.return_time(instance, route, leaves)
+  prove rules.can_leave_at(instance, truck, route, leaves)
+  prove rules.is_chosen(instance, truck, route, leaves)
+  Trip { load, leaves, returns: back, stops }
 }
 
 // The shortest time that the truck can be out, if it can't be back before `soonest_return`. Leaving
 // later shortens its day until no wait is left, or until a customer would have closed.
 fn shortest_day(instance: Instance, route: [Int], soonest_return: Int) -> Int {
-  proved require rules.has_only_customers(instance, route)
+  proved require rules.has_only_customers(instance, route) and route.size > 0
+  claim result == max(
+    time_to_reach(instance, route, route.size),
+    soonest_return - last_departure(instance, route, route.size - 1),
+  )
 
   var shortest = 0, busy = 0, place = depot
-  for number in route {
+  for at, number in route {
+    invariant place == (route.get(at - 1) else depot) and busy == busy_time(instance, route, at)
+    invariant busy >= 0
+    invariant shortest
+      == if at == 0 {
+        0
+      } else {
+        max(0, soonest_return - last_departure(instance, route, at - 1))
+      }
+
     customer = instance.customer(number)
     busy += instance.travel[place][number]
-    last_departure = customer.latest - busy
-    shortest = max(shortest, soonest_return - last_departure)
+    leave_by = customer.latest - busy
+    shortest = max(shortest, soonest_return - leave_by)
     busy += customer.unloading_time()
     place = number
   }
