@@ -36,7 +36,7 @@ pub spec fn is_on_time(instance: Instance, truck: Truck, route: [Int]) -> Bool {
 
 pub spec fn can_leave_at(instance: Instance, truck: Truck, route: [Int], departure: Int) -> Bool {
   meets_windows(instance, route, departure)
-    and is_within_shift(truck, departure, return_time(instance, route, departure))
+    and is_within_shift(instance, truck, route, departure)
     and if truck.max_duration is some(limit) { duration(instance, route, departure) <= limit }
 }
 
@@ -48,8 +48,29 @@ pub spec fn meets_windows(instance: Instance, route: [Int], departure: Int) -> B
   }
 }
 
-pub spec fn is_within_shift(truck: Truck, leaves: Int, back: Int) -> Bool {
-  leaves >= (truck.shift_start else 0) and if truck.shift_end is some(end) { back <= end }
+pub spec fn is_within_shift(
+  instance: Instance,
+  truck: Truck,
+  route: [Int],
+  departure: Int,
+) -> Bool {
+  departure >= (truck.shift_start else 0)
+    and if truck.shift_end is some(end) { return_time(instance, route, departure) <= end }
+}
+
+// This is the shortest day of any departure that meets the windows and the shift.
+pub spec fn is_shortest_day(instance: Instance, truck: Truck, route: [Int], length: Int) -> Bool {
+  (any departure: Int {
+    meets_windows(instance, route, departure)
+      and is_within_shift(instance, truck, route, departure)
+      and duration(instance, route, departure) == length
+  })
+    and every departure: Int {
+      if meets_windows(instance, route, departure)
+          and is_within_shift(instance, truck, route, departure) {
+        duration(instance, route, departure) >= length
+      }
+    }
 }
 
 // The truck leaves at the earliest time that it can without waiting at its first stop.

@@ -140,6 +140,62 @@ pub fn verify(instance: Instance, routes: [Route]) -> Plan {
   Plan { cost, trips }
 }
 
+// No route is rejected for its times if any timetable would do, even one that waits on purpose.
+pub proof fn drivable_is_on_time(instance: Instance, truck: Truck, route: [Int], trip: Trip) {
+  require trip.can_be_driven(instance, truck)
+  require trip.stops.size == route.size
+    and every at, stop in trip.stops { stop.customer == route[at] }
+  claim rules.is_on_time(instance, truck, route)
+
+  if trip.leaves is some(departure) {
+    prove every at in 0..route.size {
+      rules.earliest(instance, route[at])
+        <= rules.arrival(instance, route, departure, at)
+        <= rules.latest(instance, route[at])
+    } by {
+      no_timetable_is_sooner(instance, route, departure, trip.stops, at)
+    }
+
+    no_timetable_is_sooner(instance, route, departure, trip.stops, route.size - 1)
+    prove rules.can_leave_at(instance, truck, route, departure)
+  }
+}
+
+// A truck with no limits on its hours gets the verdict and the arrivals of one that leaves at 0.
+pub proof fn no_hours_is_leaving_at_0(
+  instance: Instance,
+  truck: Truck,
+  route: [Int],
+  departure: Int,
+) {
+  require truck.shift_start is none and truck.shift_end is none and truck.max_duration is none
+  require route.size > 0
+  claim rules.is_on_time(instance, truck, route) == rules.meets_windows(instance, route, 0)
+  claim if rules.is_chosen(instance, truck, route, departure) {
+    every stop in 0..route.size {
+      rules.arrival(instance, route, departure, stop) == rules.arrival(instance, route, 0, stop)
+    }
+  }
+
+  prove every later: Int {
+    if later >= 0 and rules.meets_windows(instance, route, later) {
+      rules.meets_windows(instance, route, 0)
+    }
+  } by {
+    day_when_later(instance, route, 0, later)
+  }
+
+  prove rules.can_leave_at(instance, truck, route, 0) == rules.meets_windows(instance, route, 0)
+
+  just_in_time = rules.arrival(instance, route, 0, 0) - rules.leg(instance, route, 0)
+  first_wait_is_spare(instance, route, 0, just_in_time)
+  prove if rules.is_chosen(instance, truck, route, departure) {
+    rules.can_leave_at(instance, truck, route, just_in_time)
+  }
+
+  prove if rules.is_chosen(instance, truck, route, departure) { departure == just_in_time }
+}
+
 // Fails unless the routes visit every customer once, and nothing else.
 fn check_visits(instance: Instance, routes: [Route]) {
   claim succeeds == rules.visits_each_customer_once(instance, routes)
@@ -174,6 +230,9 @@ fn plan_trip(instance: Instance, truck: Truck, truck_number: Int, route: [Int]) 
     == (rules.load(instance, route) <= truck.capacity and rules.is_on_time(instance, truck, route))
   claim if succeeds { result.describes(instance, truck, route) }
   claim if succeeds { result.can_be_driven(instance, truck) }
+  claim if fails Violation.out_too_long(_, length, _) {
+    rules.is_shortest_day(instance, truck, route, length)
+  }
 
   load = route.sum(number => Int(instance.customer(number).demand))
   if load > truck.capacity {
@@ -214,6 +273,9 @@ fn plan_trip(instance: Instance, truck: Truck, truck_number: Int, route: [Int]) 
   prove back == rules.return_time(instance, route, leaves)
   if truck.max_duration is some(limit) and back - leaves > limit {
     shortest = shortest_day(instance, route, back)
+    spec best = max(start, back - shortest)
+    prove rules.meets_windows(instance, route, best)
+      and rules.duration(instance, route, best) == shortest
     if shortest > limit { fail Violation.out_too_long(truck_number, shortest, limit) }
 
     // This only cuts waits, so the truck is back at the same time.

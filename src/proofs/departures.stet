@@ -80,3 +80,23 @@ proof fn first_wait_is_spare(instance: Instance, route: [Int], start: Int, later
       == rules.time_after(instance, route, start, stops)
   }
 }
+
+proof fn no_timetable_is_sooner(
+  instance: Instance,
+  route: [Int],
+  departure: Int,
+  stops: [Stop],
+  up_to: Int,
+) {
+  require 0 <= up_to < route.size == stops.size
+  require every at, stop in stops {
+    stop.customer == route[at] and can_make_stop(instance, departure, stops, at)
+  }
+
+  claim rules.arrival(instance, route, departure, up_to) <= stops[up_to].arrival
+  claim rules.time_after(instance, route, departure, up_to + 1) <= stops[up_to].leaves
+
+  if up_to > 0 {
+    no_timetable_is_sooner(instance, route, departure, stops, up_to - 1)
+  }
+}
