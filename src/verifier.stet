@@ -125,14 +125,6 @@ pub fn verify(instance: Instance, routes: [Route]) -> Plan {
   check_visits(instance, routes)
   var cost = 0, trips = List<Trip>()
   for index, route in routes {
-    invariant cost == rules.cost(instance, routes[..index]) and trips.size == index
-    invariant every truck in 0..index {
-      trips[truck].describes(instance, instance.trucks[truck], routes[truck])
-        and trips[truck].can_be_driven(instance, instance.trucks[truck])
-        and trips[truck].load <= instance.trucks[truck].capacity
-        and rules.is_on_time(instance, instance.trucks[truck], routes[truck])
-    }
-
     trips.push(plan_trip(instance, instance.trucks[index], index + 1, route))
     cost += travel_time(instance, route)
   }
@@ -157,7 +149,6 @@ pub proof fn drivable_is_on_time(instance: Instance, truck: Truck, route: [Int],
     }
 
     no_timetable_is_sooner(instance, route, departure, trip.stops, route.size - 1)
-    prove rules.can_leave_at(instance, truck, route, departure)
   }
 }
 
@@ -177,23 +168,7 @@ pub proof fn no_hours_is_leaving_at_0(
     }
   }
 
-  prove every later: Int {
-    if later >= 0 and rules.meets_windows(instance, route, later) {
-      rules.meets_windows(instance, route, 0)
-    }
-  } by {
-    day_when_later(instance, route, 0, later)
-  }
-
-  prove rules.can_leave_at(instance, truck, route, 0) == rules.meets_windows(instance, route, 0)
-
-  just_in_time = rules.arrival(instance, route, 0, 0) - rules.leg(instance, route, 0)
-  first_wait_is_spare(instance, route, 0, just_in_time)
-  prove if rules.is_chosen(instance, truck, route, departure) {
-    rules.can_leave_at(instance, truck, route, just_in_time)
-  }
-
-  prove if rules.is_chosen(instance, truck, route, departure) { departure == just_in_time }
+  earliest_decides(instance, truck, route)
 }
 
 // Fails unless the routes visit every customer once, and nothing else.
@@ -242,21 +217,7 @@ fn plan_trip(instance: Instance, truck: Truck, truck_number: Int, route: [Int]) 
   if route.is_empty() { return Trip { load, leaves: none, returns: none, stops: [] } }
 
   // No departure reaches a customer or gets back sooner than the earliest one does.
-  spec start = Int(truck.earliest_departure())
-  prove every later: Int {
-    if later >= start {
-      rules.meets_windows(instance, route, later)
-          == (rules.meets_windows(instance, route, start)
-            and later <= last_departure(instance, route, route.size - 1))
-        and rules.return_time(instance, route, later) == max(
-          rules.return_time(instance, route, start),
-          later + time_to_reach(instance, route, route.size),
-        )
-    }
-  } by {
-    day_when_later(instance, route, start, later)
-  }
-
+  proof earliest_decides(instance, truck, route)
   var stops = schedule(instance, route, truck.earliest_departure())
   last_stop = stops[stops.size - 1]
   back = last_stop.leaves + instance.travel[last_stop.customer][depot]
@@ -266,16 +227,8 @@ fn plan_trip(instance: Instance, truck: Truck, truck_number: Int, route: [Int]) 
 
   // Any wait at the first stop is spent at the depot instead, which changes no other time.
   var leaves = Int(stops[0].arrival) - instance.travel[depot][route[0]]
-  proof first_wait_is_spare(instance, route, start, leaves)
-  prove back == rules.return_time(instance, route, start)
-  prove rules.meets_windows(instance, route, leaves)
-  prove is_schedule(stops, instance, route, leaves)
-  prove back == rules.return_time(instance, route, leaves)
   if truck.max_duration is some(limit) and back - leaves > limit {
     shortest = shortest_day(instance, route, back)
-    spec best = max(start, back - shortest)
-    prove rules.meets_windows(instance, route, best)
-      and rules.duration(instance, route, best) == shortest
     if shortest > limit { fail Violation.out_too_long(truck_number, shortest, limit) }
 
     // This only cuts waits, so the truck is back at the same time.
@@ -283,9 +236,6 @@ fn plan_trip(instance: Instance, truck: Truck, truck_number: Int, route: [Int]) 
     stops = schedule(instance, route, leaves)
   }
 
-  prove back == rules.return_time(instance, route, leaves)
-  prove rules.can_leave_at(instance, truck, route, leaves)
-  prove rules.is_chosen(instance, truck, route, leaves)
   Trip { load, leaves, returns: back, stops }
 }
 
@@ -293,21 +243,15 @@ fn plan_trip(instance: Instance, truck: Truck, truck_number: Int, route: [Int]) 
 // later shortens its day until no wait is left, or until a customer would have closed.
 fn shortest_day(instance: Instance, route: [Int], soonest_return: Int) -> Int {
   proved require rules.has_only_customers(instance, route) and route.size > 0
-  claim result == max(
-    time_to_reach(instance, route, route.size),
-    soonest_return - last_departure(instance, route, route.size - 1),
-  )
+  claim result == shortest_time(instance, route, soonest_return)
 
   var shortest = 0, busy = 0, place = depot
   for at, number in route {
     invariant place == (route.get(at - 1) else depot) and busy == busy_time(instance, route, at)
-    invariant busy >= 0
-    invariant shortest
-      == if at == 0 {
-        0
-      } else {
-        max(0, soonest_return - last_departure(instance, route, at - 1))
-      }
+    invariant if at == 0 { shortest == 0 }
+    invariant if at > 0 {
+      shortest == max(0, soonest_return - last_departure(instance, route, at - 1))
+    }
 
     customer = instance.customer(number)
     busy += instance.travel[place][number]

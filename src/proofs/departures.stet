@@ -23,6 +23,14 @@ spec fn last_departure(instance: Instance, route: [Int], stop: Int) -> Int {
   min(for_this_stop, last_departure(instance, route, stop - 1))
 }
 
+// A day lasts at least as long as its work, and from the last departure until the soonest return.
+spec fn shortest_time(instance: Instance, route: [Int], soonest_return: Int) -> Int {
+  max(
+    time_to_reach(instance, route, route.size),
+    soonest_return - last_departure(instance, route, route.size - 1),
+  )
+}
+
 proof fn last_departure_is_last(instance: Instance, route: [Int], departure: Int, up_to: Int) {
   require 0 <= up_to < route.size
   claim (departure <= last_departure(instance, route, up_to)) == every stop in 0..=up_to {
@@ -32,16 +40,6 @@ proof fn last_departure_is_last(instance: Instance, route: [Int], departure: Int
   if up_to > 0 {
     last_departure_is_last(instance, route, departure, up_to - 1)
   }
-}
-
-proof fn time_when_later(instance: Instance, route: [Int], start: Int, later: Int, stops: Int) {
-  require start <= later, 0 <= stops <= route.size
-  claim rules.time_after(instance, route, later, stops) == max(
-    rules.time_after(instance, route, start, stops),
-    later + busy_time(instance, route, stops),
-  )
-
-  if stops > 0 { time_when_later(instance, route, start, later, stops - 1) }
 }
 
 proof fn day_when_later(instance: Instance, route: [Int], start: Int, later: Int) {
@@ -59,16 +57,9 @@ proof fn day_when_later(instance: Instance, route: [Int], start: Int, later: Int
       rules.arrival(instance, route, start, stop),
       later + time_to_reach(instance, route, stop),
     )
-  } by {
-    time_when_later(instance, route, start, later, stop + 1)
-  }
-
-  prove every stop in 0..route.size {
-    rules.arrival(instance, route, start, stop) >= rules.earliest(instance, route[stop])
   }
 
   last_departure_is_last(instance, route, later, route.size - 1)
-  time_when_later(instance, route, start, later, route.size)
 }
 
 // Leaving just in time for the first arrival changes none of the times.
@@ -81,6 +72,67 @@ proof fn first_wait_is_spare(instance: Instance, route: [Int], start: Int, later
   }
 }
 
+// The verdict and the departure both follow from the day that begins when the shift does.
+proof fn earliest_decides(instance: Instance, truck: Truck, route: [Int]) {
+  require route.size > 0
+
+  spec start = Int(truck.shift_start else 0)
+  spec back = rules.return_time(instance, route, start)
+  spec shortest = shortest_time(instance, route, back)
+  spec just_in_time = rules.arrival(instance, route, start, 0) - rules.leg(instance, route, 0)
+  spec chosen = if truck.max_duration is some(limit) {
+    max(just_in_time, back - limit)
+  } else {
+    just_in_time
+  }
+
+  spec is_in_time = rules.meets_windows(instance, route, start)
+    and rules.is_within_shift(instance, truck, route, start)
+  claim rules.is_on_time(instance, truck, route)
+    == (is_in_time and if truck.max_duration is some(limit) { shortest <= limit })
+  claim if is_in_time {
+    rules.is_shortest_day(instance, truck, route, shortest) and shortest <= back - just_in_time
+  }
+
+  claim if rules.is_on_time(instance, truck, route) {
+    rules.is_chosen(instance, truck, route, chosen)
+      and rules.return_time(instance, route, chosen) == back
+  }
+
+  claim every stops in 1..=route.size {
+    rules.time_after(instance, route, just_in_time, stops)
+      == rules.time_after(instance, route, start, stops)
+  }
+
+  prove every later: Int {
+    if later >= start {
+      rules.meets_windows(instance, route, later)
+          == (rules.meets_windows(instance, route, start)
+            and later <= last_departure(instance, route, route.size - 1))
+        and rules.return_time(instance, route, later)
+          == max(back, later + time_to_reach(instance, route, route.size))
+    }
+  } by {
+    day_when_later(instance, route, start, later)
+  }
+
+  first_wait_is_spare(instance, route, start, just_in_time)
+  day_when_later(instance, route, start, just_in_time)
+  prove rules.return_time(instance, route, just_in_time) == back
+  if is_in_time {
+    prove rules.meets_windows(instance, route, just_in_time)
+    best = max(start, back - shortest)
+    day_when_later(instance, route, start, best)
+    prove rules.meets_windows(instance, route, best)
+      and rules.duration(instance, route, best) == shortest
+    day_when_later(instance, route, start, chosen)
+    prove if (if truck.max_duration is some(limit) { shortest <= limit }) {
+      rules.can_leave_at(instance, truck, route, chosen)
+    }
+  }
+}
+
+// A truck that waits only when it must is never behind a timetable with the same departure.
 proof fn no_timetable_is_sooner(
   instance: Instance,
   route: [Int],
