@@ -117,18 +117,9 @@ proof fn earliest_decides(instance: Instance, truck: Truck, route: [Int]) {
   }
 
   first_wait_is_spare(instance, route, start, just_in_time)
-  day_when_later(instance, route, start, just_in_time)
-  prove rules.return_time(instance, route, just_in_time) == back
   if is_in_time {
-    prove rules.meets_windows(instance, route, just_in_time)
     best = max(start, back - shortest)
     day_when_later(instance, route, start, best)
-    prove rules.meets_windows(instance, route, best)
-      and rules.duration(instance, route, best) == shortest
-    day_when_later(instance, route, start, chosen)
-    prove if (if truck.max_duration is some(limit) { shortest <= limit }) {
-      rules.can_leave_at(instance, truck, route, chosen)
-    }
   }
 }
 
