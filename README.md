@@ -5,7 +5,7 @@ Runs several route solvers at once on one fleet instance, verifies every candida
     stet build -o tmp/portfolio
     tmp/portfolio examples/town.json examples/greedy.py examples/guess.py --deadline 2s
 
-The answer is one line of JSON on standard output, shown wrapped here. `cost` is the total travel time, and `trucks` is in the instance's order. A truck's `leaves` and `returns` are its times at the depot, and both are `null` if its route is empty. A stop's `arrival` is after any wait for the window to open, and its `leaves` is when the unloading ends. Times above 4,294,967,295 are written exactly.
+The answer is one line of JSON on standard output, shown wrapped here. `cost` is the total travel time, without waits or unloading, and `trucks` is in the instance's order. A truck's `leaves` and `returns` are its times at the depot, and both are `null` if its route is empty. A stop's `arrival` is after any wait for the window to open, and its `leaves` is when the unloading ends. Times above 4,294,967,295 are written exactly.
 
     {"solver":"examples/guess.py","found_after_ms":21,"cost":92,"trucks":[
       {"load":9,"leaves":5,"returns":76,"stops":[
@@ -19,7 +19,7 @@ The exit code is 0 for an answer, 1 if no candidate was feasible, 2 for a bad co
 Once the solvers have started, Ctrl-C, SIGTERM and SIGHUP do no more than end the race, however many come and whenever. The solvers keep their second of grace, the whole answer and the summary are written, however long their reader takes, and the command then ends by one of those signals. Under nohup, SIGHUP is ignored. If a stop is stuck, Ctrl-\ (SIGQUIT) and SIGKILL are the way out: they end the command at once, and its solvers with it, and what hasn't been written is lost.
 
 ## The instance
-[examples/town.json](examples/town.json) has every required field. Numbers are whole, from 0 to 4,294,967,295, in any units. For an optional field, `null` counts as left out.
+[examples/town.json](examples/town.json) has every required field, and [examples/workday.json](examples/workday.json) has the optional ones too. Numbers are whole, from 0 to 4,294,967,295, in any units. For an optional field, `null` counts as left out.
 
 - `trucks`: each has a `capacity`.
   - `shift_start` (default 0) is the earliest that it may leave the depot.
@@ -29,8 +29,28 @@ Once the solvers have started, Ctrl-C, SIGTERM and SIGHUP do no more than end th
   - `unloading` (default 0) is how long the truck stays, from its `arrival`. Only `arrival` has to be inside the window.
 - `travel`: `travel[a][b]` is the time from place a to place b. Place 0 is the depot.
 
+## The working day
+The command chooses when each truck leaves. A route is on time if some departure meets its windows, its shift and its `max_duration` together, and meeting a limit exactly is allowed. Leaving later can shorten the day, by cutting a wait at any stop. The truck leaves at the earliest such time that has no wait at its first stop, and from there it never waits longer than it must. A truck with an empty route stays home, and breaks no limit. There are no breaks or second trips.
+
+    tmp/portfolio examples/workday.json examples/greedy.py --deadline 1m
+
+The first truck can't be back before 66, since customer 2 opens at 25. It may be out for 60, so it leaves at 6 and waits less there. The second leaves as its shift starts, and unloads until after its customer has closed. The third stays home.
+
+    {"solver":"examples/greedy.py","found_after_ms":18,"cost":97,"trucks":[
+      {"load":10,"leaves":6,"returns":66,"stops":[
+        {"customer":1,"arrival":16,"leaves":18},{"customer":2,"arrival":25,"leaves":45}]},
+      {"load":3,"leaves":15,"returns":86,"stops":[{"customer":3,"arrival":45,"leaves":55}]},
+      {"load":0,"leaves":null,"returns":null,"stops":[]}]}
+
+A candidate's trucks are checked in order. For each, the reason for a rejection is the first of these that applies.
+
+1. `truck 1 carries 13, and holds 10`.
+2. `customer 3 is reached at 46, and closes at 45`, if the truck leaves at its `shift_start`.
+3. `truck 1 is back at 76, and its shift ends at 75`, for that same departure.
+4. `truck 1 is out for at least 44, and may be out for 40`, where 44 is the shortest day of any departure that meets the windows and the shift.
+
 ## Writing a solver
-A solver is any program. It's started with no arguments, so give it options in a wrapper script. It reads the instance on standard input, and prints and flushes a line for each candidate. The first route is for the first truck, and so on, and routes leave out the depot.
+A solver is any program. It's started with no arguments, so give it options in a wrapper script. It reads the instance, as you wrote it, on standard input, and prints and flushes a line for each candidate. The first route is for the first truck, and so on, and routes leave out the depot.
 
     {"routes": [[2, 3], [1]]}
 
@@ -41,11 +61,14 @@ At the deadline the solver and every process that it started get SIGTERM, and a 
 ## What's proved
 These are proved against the definitions in [src/rules.stet](src/rules.stet).
 
-- The verifier accepts a candidate exactly when it has no more routes than there are trucks, visits every customer once, meets every window and overloads no truck. The cost, loads and arrival times that it works out are right.
+- The verifier accepts a candidate exactly when it has no more routes than there are trucks, visits every customer once, overloads no truck, and each truck that goes out has a departure that meets its windows, its shift and its `max_duration`. The cost, loads and times that it works out are right, and each truck leaves at the earliest such departure that has no wait at its first stop.
+- No route is rejected for its times if any timetable would meet them all, even one that waits on purpose.
+- If a truck is rejected for its `max_duration`, the day that's reported is the shortest of any departure that meets the windows and the shift.
+- A truck with no shift and no `max_duration` gets the same verdict and arrivals as if it left at time 0.
 - Before a solver starts, the whole instance has been saved in the file that is its standard input.
 - Every candidate on a line that's read from a solver is offered to the verifier, and nothing else is.
 - A candidate that fails verification never replaces the kept answer, and a tie goes to the earlier one.
-- The winner is one of the feasible candidates that were read, and none of them costs less, even one with `NaN` or an infinity in an ignored field. If a feasible candidate was read, there's always a winner. A driver who keeps to its times can make every journey and finds every customer open.
+- The winner is one of the feasible candidates that were read, and none of them costs less, even one with `NaN` or an infinity in an ignored field. If a feasible candidate was read, there's always a winner. A driver who keeps to its times can make every journey, finishes every unloading, finds every customer open, and stays within the shift and `max_duration`.
 - The winner is credited to the solver whose output it was read from, at the time when that output was picked up.
 - The written answer is JSON with that winner's cost, routes, solver and time. It's written at most once, and if there's a winner, the command tries to write it.
 - Before the answer is written, every solver on the command line has been told to stop, and has been reported to have exited or failed to start.
@@ -59,6 +82,6 @@ These are proved against the definitions in [src/rules.stet](src/rules.stet).
 - **Ending.** It isn't proved that the race ends, or that the command doesn't panic or quit before it writes the answer. Indexes and arithmetic that the compiler can't show to be safe are checked at run time.
 
 ## What's only tested
-Parsing the instance, the names of the JSON fields, the limit on a line's length, the removal of the temporary copy, the deadline, the second of grace, signals, the particular exit codes and the summary. The tests use fake solvers on a simulated clock, and real processes that crash, hang, flood their output, leave others behind or don't read their input. Signals are sent in both, and to the real program while nobody reads its output. One test runs the example at the top of this page.
+Parsing the instance, the names of the JSON fields, which reason a rejection gives and its other numbers, the limit on a line's length, the removal of the temporary copy, the deadline, the second of grace, signals, the particular exit codes and the summary. The tests use fake solvers on a simulated clock, and real processes that crash, hang, flood their output, leave others behind or don't read their input. Signals are sent in both, and to the real program while nobody reads its output. The verifier is also compared with a model that tries every departure, and one test runs both examples on this page.
 
 The largest instance in the tests has 3,000 customers. In one run by hand, 10,000 customers (480 MB) and four trivial solvers took 3 seconds and 1.4 GB, besides the temporary copy.
