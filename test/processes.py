@@ -1,6 +1,8 @@
 #!/usr/bin/env python3
 """Races real processes that misbehave, and then a large instance, in the built program."""
+import json
 import os
+from pathlib import Path
 
 from races import finish, solver, start, write_instance
 
@@ -72,6 +74,24 @@ def a_large_instance_reaches_every_solver_that_reads_it():
     assert stops == [{"customer": n, "arrival": n, "leaves": n} for n in range(1, 2001)]
 
 
+def a_long_route_leaves_late_to_cut_a_wait_at_its_last_stop():
+    write_instance(2000)
+    instance = json.loads(Path("instance.json").read_text())
+    for customer in instance["customers"]:
+        customer.update(latest=100_000, unloading=10)
+    instance["customers"][-1]["earliest"] = 50_000
+    instance["trucks"][0].update(shift_start=100, shift_end=52_010, max_duration=30_000)
+    Path("instance.json").write_text(json.dumps(instance))
+    race = start([solver("reader", "cmp - instance.json && cat best")], deadline_seconds=8)
+    answer, summary = finish(race, process_count=1, seconds_left=8)
+    [truck] = answer["trucks"]
+    assert (answer["cost"], truck["leaves"], truck["returns"]) == (4000, 22_010, 52_010), summary
+    arrivals = [22_011 + 11 * earlier for earlier in range(1999)] + [50_000]
+    assert truck["stops"] == [
+        {"customer": n, "arrival": time, "leaves": time + 10} for n, time in enumerate(arrivals, 1)
+    ]
+
+
 def floods_do_not_keep_the_instance_from_another_solver():
     write_instance(2000)
     babblers = [solver("babbler", "exec yes")] * 10
@@ -85,4 +105,5 @@ misbehaving_solvers_are_all_stopped()
 a_solver_that_has_not_read_the_instance_gets_its_grace()
 a_solver_behind_a_wrapper_gets_sigterm_and_its_grace()
 a_large_instance_reaches_every_solver_that_reads_it()
+a_long_route_leaves_late_to_cut_a_wait_at_its_last_stop()
 floods_do_not_keep_the_instance_from_another_solver()
