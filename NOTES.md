@@ -1,7 +1,7 @@
 # Notes
 
 ## Open questions about the spec
-None.
+- What should `--keep` do with an answer that doesn't fit the instance, as when it's another day's, or the day was edited between the races? Writing it again could break rules 1, 2, 3, 5 and 10, so for now it's refused like a file that holds no answer, with the reason. The other choices are to race without it, or to work out new times and a new cost for its routes.
 
 ## Rules that must always hold
 1. Every customer is visited exactly once.
@@ -16,6 +16,8 @@ None.
 10. A driver who keeps to the written times can make every journey, finishes every unloading, finds every customer open, and stays within the shift and `max_duration`.
 11. No candidate is rejected for its times if some choice of departures would meet them all.
 12. An instance without `unloading`, `shift_start`, `shift_end` or `max_duration` gets the verdicts, costs and arrivals of trucks that all leave at time 0.
+13. A second race with `--keep` never gives a dearer plan for the day than the first did. Rules 1, 2, 3 and 10 hold for an answer that's written again, too.
+14. Without `--keep`, that option changes nothing.
 
 ## Other rules
 - A candidate's cost is the travel time of all trucks, with the drive back to the depot and without waits or unloading.
@@ -40,3 +42,6 @@ None.
 - If a rejection gives a byte's position, that counts two more for each `NaN` or infinity before it.
 - A blank line from a solver is skipped. Any other line that isn't a candidate counts as rejected. So does any line of over 1 MiB plus 64 bytes for each customer and truck, counting its line ending.
 - A candidate may have empty routes, which cost nothing, or fewer routes than trucks. The trucks after its last route stay home, and aren't listed in the answer. One with more routes than trucks is rejected, even if some are empty.
+- The file of `--keep` fits the instance if its routes are feasible, its cost and loads are the true ones, and a driver can keep to its times. They needn't be the times that would be chosen now, so it's still written as it was after a window has been widened.
+- That file is strict JSON, with its fields in any order. One with an unknown field, a second answer or a negative `found_after_ms` holds no answer.
+- If the solvers' copy of the instance can't be made, there's no race and no answer, even with `--keep`.
