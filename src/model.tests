@@ -109,6 +109,9 @@ fn expect_agreement(instance: Instance, routes: [Route]) {
   }
 
   expect verdict == expected
+  if expected is :accepted(cost, trips) {
+    expect verifier.verify_written(instance, cost, trips).trips == trips
+  }
 }
 
 // Leaves a field out half of the time.
