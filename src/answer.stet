@@ -1,12 +1,26 @@
-// The final answer, as the JSON that's written out.
+// The final answer, as the JSON that's written out, and that a later race may read back.
 import json { Json }
-import ./leaderboard { Winner }
-import ./verifier { Trip }
+import ./fleet { Instance }
+import ./leaderboard { Origin, Winner }
+import ./verifier { Trip, Violation }
 
 // `trucks` is in the order of the instance's trucks.
 data Answer { solver: Text, found_after_ms: Int, cost: Int, trucks: List<Trip> }
 
-Answer is Json
+Answer is Json { is_saved = true }
+
+// Why some bytes aren't an answer for this instance.
+pub type Refusal = malformed(json.Error) | impossible_time(ms: Int) | misfit(Violation)
+
+Refusal is Shown {
+  fn text(self) -> LogLine {
+    match self {
+      :malformed(e) => "doesn't hold an answer: {e}"
+      :impossible_time(ms) => "doesn't hold an answer: nothing is found after {ms} ms"
+      :misfit(violation) => "doesn't hold an answer for this instance: {violation}"
+    }
+  }
+}
 
 // Whoever reads this output as JSON gets the winner's solver, time, cost and trips.
 pub spec fn announces(output: [u8], winner: Winner) -> Bool {
@@ -30,4 +44,17 @@ pub fn text(winner: Winner) -> Text {
   }
 
   "{json.encode(answer)}\n"
+}
+
+// Reads back what `text` wrote. It may be another day's, or have been edited, so it's verified
+// again. An unknown field is refused, since it couldn't be written again.
+pub fn parse(source: [u8], instance: Instance) -> Winner {
+  Answer { solver, found_after_ms, cost, trucks } = json.decode_strict<Answer>(source) catch e {
+    fail Refusal.malformed(e)
+  }
+
+  elapsed = Duration.from_ms(found_after_ms)
+  if elapsed < 0s or elapsed.ms() != found_after_ms { fail Refusal.impossible_time(found_after_ms) }
+  plan = verifier.verify_written(instance, cost, trucks) catch e { fail Refusal.misfit(e) }
+  Winner { plan, origin: Origin { solver, elapsed } }
 }

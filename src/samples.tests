@@ -17,3 +17,10 @@ pub const town_json = """
 pub fn town() -> Instance {
   fleet.parse(town_json) catch e { panic("the sample is invalid: {e}") }
 }
+
+// An answer for the town, as the command writes it. No routes are cheaper.
+pub const answer_92 = `{"solver":"./anneal","found_after_ms":8340,"cost":92,"trucks":[`
+  + `{"load":9,"leaves":5,"returns":76,"stops":[`
+  + `{"customer":2,"arrival":25,"leaves":25},{"customer":3,"arrival":45,"leaves":45}]},`
+  + `{"load":4,"leaves":0,"returns":21,"stops":[{"customer":1,"arrival":10,"leaves":10}]}]}`
+  + "\n"
