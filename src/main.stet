@@ -1,4 +1,4 @@
-// portfolio INSTANCE SOLVER... --deadline DURATION
+// portfolio INSTANCE SOLVER... --deadline DURATION [--keep FILE]
 //
 // Races the solvers on the instance, and prints the best verified routes.
 import cli
@@ -8,6 +8,7 @@ import tasks
 import unix
 import ./answer
 import ./fleet { Instance }
+import ./keep { Earlier }
 import ./leaderboard { Winner }
 import ./race { Outcome }
 import ./solver_output
@@ -52,6 +53,7 @@ data Options {
   instance: cli.File,  // the trucks, customers and travel times, as JSON
   solvers: Programs,   // programs that read the instance and print candidates
   deadline: Deadline,  // how long the solvers may run, such as 90s or 2h
+  keep: cli.File?,     // an earlier answer, which is written again unless a cheaper one is found
 }
 
 type Programs = List<cli.Setting> where it.size > 0
@@ -61,6 +63,7 @@ Options is cli.Cli {
   instance as "INSTANCE"
   solvers as "SOLVER"
   deadline as "-d --deadline DURATION"
+  keep as "--keep FILE"
 }
 
 // The signals that end the race. One that was ignored at startup, as under nohup, stays ignored.
@@ -81,11 +84,12 @@ fn run_race(take instance: Instance, source: [u8], options: Options) -> Outcome?
 }
 
 // Writes the answer and then the summary, and returns the exit code.
-fn write_results(outcome: Outcome) -> u8 {
+fn write_results(outcome: Outcome, earlier: Earlier?) -> u8 {
   claim Log.line never called  // It would give up on a slow reader after a signal.
 
-  exit_code = write_answer(outcome.winner)
+  exit_code = write_answer(keep.choose(earlier, outcome.winner))
   for solver in outcome.solvers { summary.log(solver) }
+  if earlier is some(kept) { summary.log_earlier(kept, outcome.winner) }
   exit_code
 }
 
@@ -116,10 +120,20 @@ fn main() -> u8 {
     return io.report(2, "portfolio: {options.instance}: {e}")
   }
 
+  var earlier: Earlier? = none
+  if options.keep is some(file) {
+    earlier = keep.read(file, instance) catch e {
+      return match e {
+        io.Error(failure) => io.report(2, "portfolio: {failure}")
+        answer.Refusal(refusal) => io.report(2, "portfolio: {file}: {refusal}")
+      }
+    }
+  }
+
   // The first signal only brings the deadline forward, and the rest wait in the queue.
   (exit_code, received) = sockets.receive_signals(stop_signals(), signals => {
     (outcome, first) = tasks.race(() => run_race(instance, source, options), () => signals.next())
-    code: u8 = if outcome is some(finished) { write_results(finished) } else { 2 }
+    code: u8 = if outcome is some(finished) { write_results(finished, earlier) } else { 2 }
     (code, first else signals.next(wait: 0s))
   })
 

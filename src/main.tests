@@ -6,8 +6,8 @@ import sim
 import system { Stdout }
 import tasks
 import unix
-import server/scenarios { CommandResult, run_command, start_command, write_file }
-import ./samples { town_json }
+import server/scenarios { CommandResult, read_file, run_command, start_command, write_file }
+import ./samples { answer_92, answer_97, town_json }
 
 const costs_97 = `{"routes": [[1, 2], [3]]}`
 const costs_92 = `{"routes": [[2, 3], [1]]}`
@@ -208,11 +208,16 @@ test "the instance may not have such a word" {
   })
 }
 
-// Races one solver on the town, with other trucks and with these replacements in its customers.
-fn run_day(trucks: Str, changes: [(Str, Str)], lines: [Str]) -> CommandResult {
+// The town, with other trucks and with these replacements in its customers.
+fn day_json(trucks: Str, changes: [(Str, Str)]) -> Text {
   var day = town_json.replace(`[{"capacity": 10}, {"capacity": 6}]`, trucks)
   for (part, replacement) in changes { day = day.replace(part, replacement) }
-  write_file("day.json", day)
+  day
+}
+
+// Races one solver on such a day.
+fn run_day(trucks: Str, changes: [(Str, Str)], lines: [Str]) -> CommandResult {
+  write_file("day.json", day_json(trucks, changes))
   run_on(lines, instance: "day.json")
 }
 
@@ -489,6 +494,122 @@ test "a bad instance or command line starts no solver" {
 
     for arguments in ["town.json a", "town.json -d 1m", "town.json a -d 0s"] {
       expect run_command(arguments).exit_code == 2
+    }
+
+    expect Exec.spawn never called
+  })
+}
+
+// Races one solver that prints these lines, against the answer in first.json.
+fn run_again(first: Str, lines: [Str], instance: Str = town_json) -> CommandResult {
+  write_file("day.json", instance)
+  write_file("first.json", first)
+  add_solver("make", lines.map(line => prints(line)))
+  result = run_command("day.json make -d 5s --keep first.json")
+  expect read_file("first.json") == first
+  result
+}
+
+test "an earlier answer that nothing beats is written again, and isn't counted as a candidate" {
+  with_tool(() => {
+    expect run_again(answer_92, [costs_97]) == CommandResult {
+      stdout: answer_92,
+      stderr: "make: 1 verified, 0 rejected, finished\nfirst.json: kept\n",
+    }
+
+    expect Exec.stdin_of(0) == town_json
+  })
+}
+
+test "a cheaper candidate beats an earlier answer" {
+  with_tool(() => {
+    result = run_again(answer_97, [costs_92, costs_97])
+    expect result.exit_code == 0 and verdict(result) == "make 92 at 0s"
+    expect result.stdout.cut_text(`"cost":`).1 == answer_92.cut_text(`"cost":`).1
+    expect result.stderr == "make: 2 verified, 0 rejected, finished\nfirst.json: beaten\n"
+  })
+}
+
+test "an earlier answer wins a tie, however late it was found" {
+  with_tool(() => {
+    first = answer_92.replace("8340", "86400000")
+    instance = town_json.replace(`"capacity": 6`, `"capacity": 10`)
+    expect run_again(first, [`{"routes": [[1], [2, 3]]}`], instance) == CommandResult {
+      stdout: first,
+      stderr: "make: 1 verified, 0 rejected, finished\nfirst.json: kept\n",
+    }
+  })
+}
+
+test "an indented answer is written again on one line, even if no candidate is feasible" {
+  with_tool(() => {
+    instance = day_json(
+      `[{"capacity": 10, "shift_end": 66, "max_duration": 60},`
+        + `{"capacity": 6, "shift_start": 15}, {"capacity": 6}]`,
+      [
+        (`"latest": 30`, `"latest": 30, "unloading": 2`),
+        (`"latest": 40`, `"latest": 40, "unloading": 20`),
+        (`"latest": 45`, `"latest": 45, "unloading": 10`),
+      ],
+    )
+    first = `{"solver":"./greedy","found_after_ms":18,"cost":97,"trucks":[`
+      + `{"load":10,"leaves":6,"returns":66,"stops":[`
+      + `{"customer":1,"arrival":16,"leaves":18},{"customer":2,"arrival":25,"leaves":45}]},`
+      + `{"load":3,"leaves":15,"returns":86,"stops":[{"customer":3,"arrival":45,"leaves":55}]},`
+      + `{"load":0,"leaves":null,"returns":null,"stops":[]}]}`
+    result = run_again("{json.pretty(first)}\n", [costs_92], instance)
+    expect result.exit_code == 0 and result.stdout == "{first}\n"
+    expect result.stderr.lines() == [
+      "make: 0 verified, 1 rejected, finished",
+      "make: line 1 was the first rejected: customer 3 is reached at 65, and closes at 45",
+      "first.json: kept",
+    ]
+  })
+}
+
+test "an earlier answer is written again if no solver can start, and its large times are exact" {
+  with_tool(() => {
+    Exec.only_scripts = true
+    first = answer_92
+      .replace("8340", "0")
+      .replace(`"returns":76`, `"returns":4294967371`)
+      .replace(`"leaves":45`, `"leaves":4294967340`)
+    write_file("first.json", first)
+    instance = town_json.replace(`"latest": 45`, `"latest": 45, "unloading": 4294967295`)
+    write_file("day.json", instance)
+    expect run_command("day.json ./missing -d 5s --keep first.json") == CommandResult {
+      stdout: first,
+      stderr: "./missing: 0 verified, 0 rejected, couldn't start: no such file or folder\n"
+        + "first.json: kept\n",
+    }
+  })
+}
+
+test "a file that's missing, is empty or holds no answer starts no solver" {
+  with_tool(() => {
+    expect run_command("town.json make -d 5s --keep first.json") == CommandResult {
+      exit_code: 2,
+      stderr: "portfolio: \"first.json\": no such file or folder\n",
+    }
+
+    result = run_again(each("", town_json), [costs_92])
+    expect result.exit_code == 2 and result.stdout == ""
+    expect result.stderr.starts_with("portfolio: first.json: doesn't hold an answer: ")
+    expect Exec.spawn never called
+  })
+}
+
+test "an answer that no longer fits the day starts no solver" {
+  with_tool(() => {
+    (part, replacement, reason) = each(
+      (`"latest": 45`, `"latest": 44`, "customer 3 is reached at 45, and closes at 44"),
+      (`"capacity": 6`, `"capacity": 3`, "truck 2 carries 4, and holds 3"),
+      (`"capacity": 6`, `"capacity": 6, "shift_start": 1`, "truck 2 can't keep to its times"),
+      ("[31, 26", "[30, 26", "its routes cost 91, and it says 92"),
+    )
+    expect run_again(answer_92, [costs_97], town_json.replace(part, replacement)) == CommandResult {
+      exit_code: 2,
+      stderr: "portfolio: first.json: doesn't hold an answer for this instance: {reason}\n",
     }
 
     expect Exec.spawn never called

@@ -24,3 +24,9 @@ pub const answer_92 = `{"solver":"./anneal","found_after_ms":8340,"cost":92,"tru
   + `{"customer":2,"arrival":25,"leaves":25},{"customer":3,"arrival":45,"leaves":45}]},`
   + `{"load":4,"leaves":0,"returns":21,"stops":[{"customer":1,"arrival":10,"leaves":10}]}]}`
   + "\n"
+
+pub const answer_97 = `{"solver":"./insert","found_after_ms":21,"cost":97,"trucks":[`
+  + `{"load":10,"leaves":0,"returns":46,"stops":[`
+  + `{"customer":1,"arrival":10,"leaves":10},{"customer":2,"arrival":25,"leaves":25}]},`
+  + `{"load":3,"leaves":0,"returns":61,"stops":[{"customer":3,"arrival":30,"leaves":30}]}]}`
+  + "\n"

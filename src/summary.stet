@@ -1,7 +1,9 @@
-// Tells the planner how each solver fared, on standard error.
+// Tells the planner how each solver and any earlier answer fared, on standard error.
 import exec
 import io
 import system
+import ./keep { Earlier }
+import ./leaderboard { Winner }
 import ./race { SolverReport }
 
 pub fn log(solver: SolverReport) {
@@ -12,6 +14,11 @@ pub fn log(solver: SolverReport) {
   if tally.first_rejection is some(first) {
     print_line("{name}: line {first.line_number} was the first rejected: {first.reason}")
   }
+}
+
+pub fn log_earlier(earlier: Earlier, best: Winner?) {
+  verdict: LogLine = if earlier.is_beaten_by(best) { "beaten" } else { "kept" }
+  print_line("{system.unquoted_line(earlier.file_name)}: {verdict}")
 }
 
 // Waits for as long as the reader takes. After a signal, `Log.line` would drop the line in 5 s.

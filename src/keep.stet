@@ -1,0 +1,22 @@
+// The answer of an earlier race, which this one has to beat. It takes no part in the race itself.
+import cli
+import io
+import ./answer
+import ./fleet { Instance }
+import ./leaderboard { Winner }
+
+pub data Earlier { file_name: Text, winner: Winner }
+
+pub fn read(file: cli.File, instance: Instance) -> Earlier {
+  Earlier { file_name: file.text(), winner: answer.parse(io.read(file.path()), instance) }
+}
+
+// The earlier answer wins a tie.
+pub fn Earlier.is_beaten_by(self, best: Winner?) -> Bool {
+  best is some(challenger) and challenger.plan.cost < @winner.plan.cost
+}
+
+// Returns the answer to write, where `best` is the winner of this race.
+pub fn choose(earlier: Earlier?, best: Winner?) -> Winner? {
+  if earlier is some(kept) and not kept.is_beaten_by(best) { kept.winner } else { best }
+}
