@@ -615,3 +615,64 @@ test "an answer that no longer fits the day starts no solver" {
     expect Exec.spawn never called
   })
 }
+
+type Race = List<Printed> where it.size <= 3
+type Evening = List<Race> where it.size <= 4
+
+test "over an evening of races, an answer only gives way to a cheaper one" (evening: Evening) {
+  with_tool(() => {
+    var kept = answer_97, lowest = 97
+    for number, printed in evening {
+      write_file("so far.json", kept)
+      add_solver("s{number}", printed.map(candidate => prints(candidate.line)))
+      result = run_command("town.json s{number} -d 5s --keep './so far.json'")
+      expect result.exit_code == 0
+      if printed.filter_map(candidate => candidate.cost).min() is some(cost) and cost < lowest {
+        expect verdict(result) == "s{number} {cost} at 0s"
+        expect result.stderr.ends_with("\n./so far.json: beaten\n")
+        kept = result.stdout
+        lowest = cost
+      } else {
+        expect result.stdout == kept and result.stderr.ends_with("\n./so far.json: kept\n")
+      }
+    }
+  })
+}
+
+test "an earlier answer outlasts a signal and the loss of its file, and comes after every exit" {
+  with_tool(() => {
+    write_file("first.json", answer_92)
+    add_solver("stubborn", [prints(costs_97), :sleep(2h)], ignores_signals: true)
+    process = start_command("town.json stubborn -d 1h --keep first.json")
+    _ = tasks.sleep(10s)
+    write_file("first.json", "")
+    signal: unix.SignalKind = each(:int, :term, :hup)
+    process.signal(signal)
+    expect process.wait_for_exit(2s) == signal.exit_code() and process.stdout() == answer_92
+    expect process.stderr()
+      == "stubborn: 1 verified, 0 rejected, had to be killed\nfirst.json: kept\n"
+    expect before Stdout.write_unbuffered(_, _) { Exec.wait returned :killed(9) }
+  })
+}
+
+test "whatever fails, a dearer candidate never replaces an earlier answer" {
+  with_tool(() => {
+    write_file("first.json", answer_92)
+    add_solver("dear", [prints(costs_97), :sleep(1h)])
+    result = simulate(() => run_command("town.json dear -d 1m --keep first.json"))
+    expect answer_92.starts_with(result.stdout) and result.exit_code is not 1 | 101
+    if result.exit_code == 0 { expect result.stdout == answer_92 }
+    expect read_file("first.json") == answer_92
+  })
+}
+
+test "an earlier answer that can't be written again is reported" {
+  with_tool(() => {
+    write_file("first.json", answer_92)
+    add_solver("idle", [:sleep(1s)])
+    process = start_command("town.json idle -d 1m --keep first.json")
+    process.close_output()
+    expect process.wait_for_exit(1m) == 3
+    expect process.stderr().starts_with("portfolio: the answer was lost: ")
+  })
+}

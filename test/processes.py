@@ -100,6 +100,24 @@ def floods_do_not_keep_the_instance_from_another_solver():
     assert (answer["solver"], answer["cost"]) == ("./reader", 4000), summary
 
 
+def a_large_answer_is_beaten_and_then_kept():
+    """Each file is indented, as a planner's editor might leave it."""
+    write_instance(3000)
+
+    def race_against(earlier, name, script):
+        text = json.dumps(earlier, indent=2, sort_keys=True)
+        Path("earlier.json").write_text(text)
+        race = start([solver(name, script), "--keep", "earlier.json"], deadline_seconds=8)
+        answer, summary = finish(race, process_count=1, seconds_left=8)
+        assert race.returncode == 0 and Path("earlier.json").read_text() == text, summary
+        return answer, summary.splitlines()[-1]
+
+    first, _ = finish(start([solver("first", "cat worse")], 8), process_count=1, seconds_left=8)
+    second, verdict = race_against(first, "second", "cmp - instance.json && cat best")
+    assert (second["solver"], second["cost"], verdict) == ("./second", 6000, "earlier.json: beaten")
+    assert race_against(second, "third", "cat worse best") == (second, "earlier.json: kept")
+
+
 os.mkdir("temp")
 misbehaving_solvers_are_all_stopped()
 a_solver_that_has_not_read_the_instance_gets_its_grace()
@@ -107,3 +125,4 @@ a_solver_behind_a_wrapper_gets_sigterm_and_its_grace()
 a_large_instance_reaches_every_solver_that_reads_it()
 a_long_route_leaves_late_to_cut_a_wait_at_its_last_stop()
 floods_do_not_keep_the_instance_from_another_solver()
+a_large_answer_is_beaten_and_then_kept()

@@ -70,5 +70,17 @@ expect_exit 1 "$PROGRAM" town.json ./cheat ./missing --deadline 1h
 expect_exit 2 "$PROGRAM" missing ./reader --deadline 1h
 expect_text err 'no such file or folder'
 
+# An earlier answer can be in any folder, and is written again byte for byte.
+expect_exit 0 "$PROGRAM" town.json ./reader --deadline 1h
+mkdir evening
+cp out 'evening/first race.json'
+expect_exit 0 "$PROGRAM" --keep 'evening/first race.json' town.json ./cheat ./missing --deadline 1h
+cmp out 'evening/first race.json'
+[ "$(tail -n 1 err)" = 'evening/first race.json: kept' ]
+
+expect_exit 2 "$PROGRAM" town.json ./reader --deadline 1h --keep evening
+expect_text err "\"evening\": it's a folder"
+
 expect_exit 0 "$PROGRAM" --help
 expect_text out usage
+expect_text out '--keep FILE'
