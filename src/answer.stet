@@ -24,17 +24,26 @@ Refusal is Shown {
 
 // Whoever reads this output as JSON gets the winner's solver, time, cost and trips.
 pub spec fn announces(output: [u8], winner: Winner) -> Bool {
-  any answer: Answer {
-    json.means(output, answer)
-      and answer.solver == winner.origin.solver
-      and answer.found_after_ms == winner.origin.elapsed.ms()
-      and answer.cost == winner.plan.cost
-      and answer.trucks == winner.plan.trips
+  any answer: Answer { json.means(output, answer) and answer.is_of(winner) }
+}
+
+// The same of a file, for a reader that allows no other field.
+pub spec fn holds(source: [u8], winner: Winner) -> Bool {
+  content = json.unmarked(source)
+  is_utf8(content) and any answer: Answer {
+    json.means_as_saved(content, answer) and answer.is_of(winner)
   }
 }
 
+spec fn Answer.is_of(self, winner: Winner) -> Bool {
+  @solver == winner.origin.solver
+    and @found_after_ms == winner.origin.elapsed.ms()
+    and @cost == winner.plan.cost
+    and @trucks == winner.plan.trips
+}
+
 pub fn text(winner: Winner) -> Text {
-  claim announces(result, winner)
+  claim announces(result, winner) and holds(result, winner)
 
   answer = Answer {
     solver: winner.origin.solver,
@@ -49,7 +58,19 @@ pub fn text(winner: Winner) -> Text {
 // Reads back what `text` wrote. It may be another day's, or have been edited, so it's verified
 // again. An unknown field is refused, since it couldn't be written again.
 pub fn parse(source: [u8], instance: Instance) -> Winner {
-  Answer { solver, found_after_ms, cost, trucks } = json.decode_strict<Answer>(source) catch e {
+  claim if succeeds { holds(source, result) and result.plan.fits(instance) }
+
+  // An answer that fits is never refused, and is read as it was written.
+  claim every written: Winner {
+    if holds(source, written) and written.plan.fits(instance) and written.origin.elapsed >= 0s {
+      succeeds
+        and result.plan == written.plan
+        and result.origin.solver == written.origin.solver
+        and result.origin.elapsed.ms() == written.origin.elapsed.ms()
+    }
+  }
+
+  Answer { solver, found_after_ms, cost, trucks } = json.decode_saved<Answer>(source) catch e {
     fail Refusal.malformed(e)
   }
 

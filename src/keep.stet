@@ -8,6 +8,14 @@ import ./leaderboard { Winner }
 pub data Earlier { file_name: Text, winner: Winner }
 
 pub fn read(file: cli.File, instance: Instance) -> Earlier {
+  claim if succeeds {
+    result.file_name == file.text() and result.winner.plan.fits(instance)
+  }
+
+  claim if succeeds {
+    last io.read(file.path()) returned source and answer.holds(source, result.winner)
+  }
+
   Earlier { file_name: file.text(), winner: answer.parse(io.read(file.path()), instance) }
 }
 

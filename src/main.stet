@@ -30,19 +30,46 @@ claim before io.write_stdout(_) {
   }
 }
 
-// What's written is the winner of that race. It can be driven, and nothing cheaper was read.
+// What's written is the winner of that race, unless `--keep` gave an answer that's no dearer. It
+// can be driven, and nothing cheaper was read.
 claim before io.write_stdout(output) {
-  any race.run(instance, _, _, _) returned outcome {
-    outcome.winner is some(winner)
-      and answer.announces(output, winner)
-      and winner.plan.can_be_driven(instance)
-      and solver_output.none_read_is_better(winner, instance)
+  any cli.read<Options> returned options {
+    any race.run(instance, _, _, _) returned outcome {
+      if options.keep is some(file) {
+        last keep.read(file, instance) returned earlier
+          and if outcome.winner is some(winner) and winner.plan.cost < earlier.winner.plan.cost {
+            is_best_answer(output, winner, instance)
+          } else {
+            is_best_answer(output, earlier.winner, instance)
+          }
+      } else {
+        outcome.winner is some(winner) and is_best_answer(output, winner, instance)
+      }
+    }
+  }
+}
+
+spec fn is_best_answer(output: [u8], winner: Winner, instance: Instance) -> Bool {
+  answer.announces(output, winner)
+    and winner.plan.can_be_driven(instance)
+    and solver_output.none_read_is_better(winner, instance)
+}
+
+// Racing again does no harm: the plan is never dearer than an earlier one, which is read first.
+claim before keep.read(_, _) { race.run never called }
+
+claim before io.write_stdout(output) {
+  every keep.read returned earlier {
+    any written: Winner {
+      answer.announces(output, written) and written.plan.cost <= earlier.winner.plan.cost
+    }
   }
 }
 
 // The answer and the summary are only written while signals go to a queue, where they do no harm.
 claim before io.write_stdout(_) inside sockets.receive_signals { true }
 claim before summary.log(_) inside sockets.receive_signals { true }
+claim before summary.log_earlier(_, _) inside sockets.receive_signals { true }
 
 claim never uses programs except [race.run]
 claim never uses Stdout except [io.write_stdout, cli.read, cli.report]  // cli prints the help.
@@ -109,9 +136,11 @@ fn write_answer(best: Winner?) -> u8 {
 }
 
 fn main() -> u8 {
-  // There's one race and at most one answer, and a race that has a winner always leads to one.
+  // There's one race and at most one answer, and a race that has a winner or an earlier answer
+  // always leads to one.
   claim race.run.calls.size <= 1 and io.write_stdout.calls.size <= 1
   claim after race.run returned outcome { outcome.winner is none or io.write_stdout called }
+  claim after race.run returned _ { keep.read never called or io.write_stdout called }
   claim after race.run returned _ { (result == 0) == (io.write_stdout returned _) }
 
   options = cli.read<Options>("portfolio") catch e { return cli.report(e) }

@@ -120,6 +120,18 @@ spec fn can_make_stop(instance: Instance, departure: Int, stops: [Stop], at: Int
     and stop.leaves - stop.arrival >= (customer.unloading else 0)
 }
 
+// A plan fits an instance if the routes in its stops are feasible, it has their true cost and
+// loads, and it can be driven.
+pub spec fn Plan.fits(self, instance: Instance) -> Bool {
+  routes = @trips.map(trip => trip.route())
+  rules.is_feasible(instance, routes)
+    and @cost == rules.cost(instance, routes)
+    and (every index, trip in @trips { trip.load == rules.load(instance, routes[index]) })
+    and @can_be_driven(instance)
+}
+
+spec fn Trip.route(self) -> List<Int> { @stops.map(stop => stop.customer) }
+
 pub fn verify(instance: Instance, routes: [Route]) -> Plan {
   claim succeeds == rules.is_feasible(instance, routes)
   claim if succeeds { result.describes(instance, routes) }
@@ -142,6 +154,9 @@ pub fn verify(instance: Instance, routes: [Route]) -> Plan {
 // Checks a plan that was written earlier, perhaps for another instance, and returns it unchanged.
 // Its times have to work, but needn't be the ones that `verify` would choose.
 pub fn verify_written(instance: Instance, cost: Int, take trips: List<Trip>) -> Plan {
+  claim succeeds == Plan { cost, trips }.fits(instance)
+  claim if succeeds { result == Plan { cost, trips } }
+
   actual = verify(instance, trips.map(trip => trip.stops.map(stop => stop.customer)))
   if cost != actual.cost { fail Violation.wrong_cost(cost, actual.cost) }
   for index, trip in trips {
@@ -157,13 +172,21 @@ pub fn verify_written(instance: Instance, cost: Int, take trips: List<Trip>) -> 
 
 // The written times can be any Ints, so each is compared before anything is subtracted from it.
 fn Trip.has_workable_times(self, instance: Instance, truck: Truck) -> Bool {
+  proved require rules.has_only_customers(instance, @route())
+  proved require rules.load(instance, @route()) <= truck.capacity
+  claim result == @can_be_driven(instance, truck)
+
   if @stops.is_empty() { return @leaves is none and @returns is none }
   leaves = @leaves else return false
   back = @returns else return false
   if leaves < truck.earliest_departure() { return false }
 
   var place = depot, now = leaves
-  for stop in @stops {
+  for at, stop in @stops {
+    invariant place == (@stops.get(at - 1)?.customer else depot)
+      and now == (@stops.get(at - 1)?.leaves else leaves)
+    invariant every done in 0..at { can_make_stop(instance, leaves, @stops, done) }
+
     customer = instance.customer(stop.customer)
     arrival = Int(stop.arrival)
     is_workable = now <= arrival - instance.travel[place][stop.customer]
@@ -178,6 +201,13 @@ fn Trip.has_workable_times(self, instance: Instance, truck: Truck) -> Bool {
     and back - now >= instance.travel[place][depot]
     and (truck.shift_end is not some(end) or back <= end)
     and (truck.max_duration is not some(limit) or back - leaves <= limit)
+}
+
+// So whatever `verify` makes is accepted by `verify_written`, for the same instance.
+pub proof fn verified_plan_fits(instance: Instance, routes: [Route], plan: Plan) {
+  require rules.is_feasible(instance, routes)
+  require plan.describes(instance, routes) and plan.can_be_driven(instance)
+  claim plan.fits(instance)
 }
 
 // No route is rejected for its times if any timetable would do, even one that waits on purpose.
