@@ -14,7 +14,7 @@ The answer is one line of JSON on standard output, shown wrapped here. `cost` is
 
 Standard error then says how each solver ended, how many of its candidates were verified and rejected, and why the first was rejected.
 
-The exit code is 0 for an answer, 1 if no candidate was feasible, 2 for a bad command line or instance or if a temporary copy of it can't be made, and 3 if the answer couldn't be written.
+The exit code is 0 for an answer, 1 if no candidate was feasible and there's no `--keep`, 2 for a bad command line, instance or `--keep` file or if a temporary copy of the instance can't be made, and 3 if the answer couldn't be written.
 
 Once the solvers have started, Ctrl-C, SIGTERM and SIGHUP do no more than end the race, however many come and whenever. The solvers keep their second of grace, the whole answer and the summary are written, however long their reader takes, and the command then ends by one of those signals. Under nohup, SIGHUP is ignored. If a stop is stuck, Ctrl-\ (SIGQUIT) and SIGKILL are the way out: they end the command at once, and its solvers with it, and what hasn't been written is lost.
 
@@ -49,6 +49,20 @@ A candidate's trucks are checked in order. For each, the reason for a rejection 
 3. `truck 1 is back at 76, and its shift ends at 75`, for that same departure.
 4. `truck 1 is out for at least 44, and may be out for 40`, where 44 is the shortest day of any departure that meets the windows and the shift.
 
+## Racing again
+`--keep FILE` gives the race an earlier answer to beat. The file holds an answer that this command wrote, and may have been indented since. It's read before any solver starts, and is never changed.
+
+    tmp/portfolio examples/town.json examples/guess.py --deadline 2s > first.json
+    tmp/portfolio examples/town.json examples/greedy.py --deadline 1m --keep first.json > second.json
+
+Only a cheaper candidate replaces that answer, so it wins a tie. If nothing beats it, it's written again as it was, on one line, with its own `solver` and `found_after_ms`. The exit code is then 0, even if no solver found feasible routes or could start. The summary's last line is `first.json: kept` or `first.json: beaten`. The race itself is the same: the solvers get only the instance, and the earlier answer isn't counted among their candidates.
+
+Send the new answer to another file, since `> first.json` has the shell empty that one before it's read.
+
+A file that can't be read, is empty or holds no answer is refused before any solver starts, with exit code 2. So is an answer that doesn't fit this instance, as may happen if it's another day's, or the day has been edited since. It fits if its routes are feasible, its cost and loads are the true ones, and a driver can keep to its times.
+
+    portfolio: first.json: doesn't hold an answer for this instance: customer 4 isn't visited
+
 ## Writing a solver
 A solver is any program. It's started with no arguments, so give it options in a wrapper script. It reads the instance, as you wrote it, on standard input, and prints and flushes a line for each candidate. The first route is for the first truck, and so on, and routes leave out the depot.
 
@@ -68,9 +82,11 @@ These are proved against the definitions in [src/rules.stet](src/rules.stet).
 - Before a solver starts, the whole instance has been saved in the file that is its standard input.
 - Every candidate on a line that's read from a solver is offered to the verifier, and nothing else is.
 - A candidate that fails verification never replaces the kept answer, and a tie goes to the earlier one.
-- The winner is one of the feasible candidates that were read, and none of them costs less, even one with `NaN` or an infinity in an ignored field. If a feasible candidate was read, there's always a winner. A driver who keeps to its times can make every journey, finishes every unloading, finds every customer open, and stays within the shift and `max_duration`.
+- The race's winner is one of the feasible candidates that were read, and none of them costs less, even one with `NaN` or an infinity in an ignored field. If a feasible candidate was read, there's always a winner. A driver who keeps to its times can make every journey, finishes every unloading, finds every customer open, and stays within the shift and `max_duration`.
 - The winner is credited to the solver whose output it was read from, at the time when that output was picked up.
-- The written answer is JSON with that winner's cost, routes, solver and time. It's written at most once, and if there's a winner, the command tries to write it.
+- The written answer is JSON with that winner's cost, routes, solver and time. With `--keep`, it has the earlier answer's instead, unless the winner is cheaper. So it never costs more than the earlier answer, or than any feasible candidate that was read.
+- It's written at most once, and if the race ends with a winner or an earlier answer, the command tries to write it.
+- The earlier answer is read from the named file before the race, and is only accepted if it fits the instance, as above. An answer that this command wrote for the same instance always fits, and is read as it was written, so long as its `found_after_ms` isn't negative.
 - Before the answer is written, every solver on the command line has been told to stop, and has been reported to have exited or failed to start.
 - The answer and the summary are only written inside the call that queues signals. Which signals it holds back, and that they then cut nothing off, is only tested.
 
@@ -82,6 +98,6 @@ These are proved against the definitions in [src/rules.stet](src/rules.stet).
 - **Ending.** It isn't proved that the race ends, or that the command doesn't panic or quit before it writes the answer. Indexes and arithmetic that the compiler can't show to be safe are checked at run time.
 
 ## What's only tested
-Parsing the instance, the names of the JSON fields, which reason a rejection gives and its other numbers, the limit on a line's length, the removal of the temporary copy, the deadline, the second of grace, signals, the particular exit codes and the summary. The tests use fake solvers on a simulated clock, and real processes that crash, hang, flood their output, leave others behind or don't read their input. Signals are sent in both, and to the real program while nobody reads its output. The verifier is also compared with a model that tries every departure, and one test runs both examples on this page.
+Parsing the instance, the names of the JSON fields, that an indented answer is written again byte for byte as it first was, which reason a rejection gives and its other numbers, the limit on a line's length, the removal of the temporary copy, the deadline, the second of grace, signals, the particular exit codes and the summary. The tests use fake solvers on a simulated clock, and real processes that crash, hang, flood their output, leave others behind or don't read their input. Signals are sent in both, and to the real program while nobody reads its output. The verifier is also compared with a model that tries every departure, and one test runs the examples on this page.
 
 The largest instance in the tests has 3,000 customers. In one run by hand, 10,000 customers (480 MB) and four trivial solvers took 3 seconds and 1.4 GB, besides the temporary copy.

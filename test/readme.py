@@ -10,7 +10,7 @@ from pathlib import Path
 project = Path(__file__).resolve().parent.parent
 readme = (project / "README.md").read_text()
 blocks = re.findall(r"(?:^    .*\n)+", readme, re.MULTILINE)
-first_block, town_answer, workday_command, workday_answer = blocks[:4]
+first_block, town_answer, workday_command, workday_answer, two_races = blocks[:5]
 build, town_command = (line.strip() for line in first_block.splitlines())
 
 # The program is already built, so it's put where the README's build would have left it.
@@ -38,3 +38,7 @@ run = run_example(town_command, town_answer)
 greedy, guess = run.stderr.splitlines()[:2]
 assert greedy == "examples/greedy.py: 1 verified, 0 rejected, finished", run.stderr
 assert re.fullmatch(r"examples/guess.py: \d+ verified, \d+ rejected, stopped", guess), run.stderr
+
+run = subprocess.run(two_races, shell=True, capture_output=True, text=True, timeout=60)
+assert run.returncode == 0 and run.stderr.endswith("\nfirst.json: kept\n"), run
+assert Path("second.json").read_text() == Path("first.json").read_text()
