@@ -86,7 +86,8 @@ These are proved against the definitions in [src/rules.stet](src/rules.stet).
 - The winner is credited to the solver whose output it was read from, at the time when that output was picked up.
 - The written answer is JSON with that winner's cost, routes, solver and time. With `--keep`, it has the earlier answer's instead, unless the winner is cheaper. So it never costs more than the earlier answer, or than any feasible candidate that was read.
 - It's written at most once, and if the race ends with a winner or an earlier answer, the command tries to write it.
-- The earlier answer is read from the named file before the race, and is only accepted if it fits the instance, as above. An answer that this command wrote for the same instance always fits, and is read as it was written, so long as its `found_after_ms` isn't negative.
+- The earlier answer is read from the named file before the race, and is only accepted if it fits the instance, as above.
+- Every answer that's written fits its instance, and is read back as it was written. The reader also needs a `found_after_ms` that isn't negative, and that a race never gives one is only tested.
 - Before the answer is written, every solver on the command line has been told to stop, and has been reported to have exited or failed to start.
 - The answer and the summary are only written inside the call that queues signals. Which signals it holds back, and that they then cut nothing off, is only tested.
 

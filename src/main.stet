@@ -31,7 +31,7 @@ claim before io.write_stdout(_) {
 }
 
 // What's written is the winner of that race, unless `--keep` gave an answer that's no dearer. It
-// can be driven, and nothing cheaper was read.
+// can be driven and be kept in a later race, and nothing cheaper was read.
 claim before io.write_stdout(output) {
   any cli.read<Options> returned options {
     any race.run(instance, _, _, _) returned outcome {
@@ -51,6 +51,8 @@ claim before io.write_stdout(output) {
 
 spec fn is_best_answer(output: [u8], winner: Winner, instance: Instance) -> Bool {
   answer.announces(output, winner)
+    and answer.holds(output, winner)
+    and winner.plan.fits(instance)
     and winner.plan.can_be_driven(instance)
     and solver_output.none_read_is_better(winner, instance)
 }
