@@ -75,25 +75,33 @@ At the deadline the solver and every process that it started get SIGTERM, and a 
 ## What's proved
 These are proved against the definitions in [src/rules.stet](src/rules.stet).
 
-- The verifier accepts a candidate exactly when it has no more routes than there are trucks, visits every customer once, overloads no truck, and each truck that goes out has a departure that meets its windows, its shift and its `max_duration`. The cost, loads and times that it works out are right, and each truck leaves at the earliest such departure that has no wait at its first stop.
+Checking a candidate:
+- It's accepted exactly when it has no more routes than there are trucks, visits every customer once, overloads no truck, and each truck that goes out has a departure that meets its windows, its shift and its `max_duration`.
+- Its cost, loads and times are worked out rightly. Each truck leaves at the earliest such departure that has no wait at its first stop.
 - No route is rejected for its times if any timetable would meet them all, even one that waits on purpose.
 - If a truck is rejected for its `max_duration`, the day that's reported is the shortest of any departure that meets the windows and the shift.
 - A truck with no shift and no `max_duration` gets the same verdict and arrivals as if it left at time 0.
+
+The race:
 - Before a solver starts, the whole instance has been saved in the file that is its standard input.
-- Every candidate on a line that's read from a solver is offered to the verifier, and nothing else is.
-- A candidate that fails verification never replaces the kept answer, and a tie goes to the earlier one.
-- The race's winner is one of the feasible candidates that were read, and none of them costs less, even one with `NaN` or an infinity in an ignored field. If a feasible candidate was read, there's always a winner. A driver who keeps to its times can make every journey, finishes every unloading, finds every customer open, and stays within the shift and `max_duration`.
-- The winner is credited to the solver whose output it was read from, at the time when that output was picked up.
-- The written answer is JSON with that winner's cost, routes, solver and time. With `--keep`, it has the earlier answer's instead, unless the winner is cheaper. So it never costs more than the earlier answer, or than any feasible candidate that was read.
-- It's written at most once, and if the race ends with a winner or an earlier answer, the command tries to write it.
-- The earlier answer is read from the named file before the race, and is only accepted if it fits the instance, as above.
-- Every answer that's written fits its instance, and is read back as it was written. The reader also needs a `found_after_ms` that isn't negative, and that a race never gives one is only tested.
-- Before the answer is written, every solver on the command line has been told to stop, and has been reported to have exited or failed to start.
-- The answer and the summary are only written inside the call that queues signals. Which signals it holds back, and that they then cut nothing off, is only tested.
+- Every candidate on a line that's read from a solver is checked, and nothing else can win. One that fails the check never replaces the best so far, and a tie goes to the earlier one.
+- If a feasible candidate was read, there's a winner. It's one of those candidates, and none of them costs less, even one with `NaN` or an infinity in an ignored field.
+- The winner is credited to the solver that printed it, at the time when it was read.
+- Before the answer is written, every solver has been told to stop, and has been reported to have exited or failed to start.
+
+The answer:
+- It's JSON with the winner's cost, routes, solver and time. It's written at most once, and if the race has a winner, the command tries to write an answer.
+- A driver who keeps to its times can make every journey, finishes every unloading, finds every customer open, and stays within the shift and `max_duration`.
+- The answer and the summary are only written while the command is set to hold signals back. Which signals it holds back, and that they then cut nothing off, is only tested.
+
+With `--keep`:
+- The file is read before the race, and is only accepted if its answer fits the instance, as "Racing again" describes.
+- If an answer is written, it's the earlier one unless the race's winner is cheaper. So it never costs more than the earlier answer, or than any feasible candidate that was read. That the earlier answer is still written when no solver finds feasible routes is only tested.
+- Every answer that's written fits its instance. That a later `--keep` accepts it is only tested.
 
 ### Where the proofs stop
-- **Lines.** Every piece of a solver's output is proved to reach the code that splits that solver's lines. That this code loses none of it, splits it rightly and drops only lines that are too long is only tested.
-- **NaN and the infinities.** For a line that isn't a candidate as strict JSON, the proofs are about what Stet's `json.make_strict` turns it into. That this puts those words in quotes and leaves the routes alone is only tested.
+- **A solver's output.** The proofs are about the lines that were read. That all of a solver's output is read, and is split into the right lines with only overlong ones dropped, is only tested. A solver that floods its output slows the reading of the others, so their best routes may not be read by the deadline ([REVIEWS.md](REVIEWS.md)).
+- **NaN and the infinities.** A line that isn't a candidate as strict JSON is first rewritten, with those words in quotes. That this leaves its routes alone is only tested.
 - **Exits.** The reports come from Stet's `children` library. That a process is really gone by then is only tested. A process that a solver leaves behind and that can't be killed, as under sudo, may outlive the answer. So may a solver's other processes if something kills `stet-exec`, the helper that watches them.
 - **The instance.** The proofs are about the instance as it was parsed from the named file.
 - **Ending.** It isn't proved that the race ends, or that the command doesn't panic or quit before it writes the answer. Indexes and arithmetic that the compiler can't show to be safe are checked at run time.
