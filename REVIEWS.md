@@ -54,3 +54,49 @@ Two slips, each made in a scratch copy, left all 79 claims proved. Neither is in
 
 - Writing nothing when there's an earlier answer and the race has no winner. The claim that's meant to rule this out, `after race.run returned _ { keep.read never called or … }` in `main`, is always true: `after` only sees later calls, and `keep.read` comes earlier.
 - Having `keep.read` refuse every file for a day that has customers. Only `answer.parse` is claimed to accept an answer that fits.
+
+## 2027-01-07, at 4d6a6a8
+A second look at the same code, where the review above didn't go. One small bug, and no infeasible or dearer-than-kept answer. What's called proved wasn't checked again.
+
+### Tried, in the built program
+- Starting it with SIGCHLD or SIGTERM ignored, every signal blocked, its input or standard error closed, no environment, one core, or a limit on file size. The variables, limits and signals that a solver inherits.
+- Solvers in Node and Java, one that makes the shared output non-blocking, and the command as a solver inside itself.
+- SIGTERM and the grace for workers that are started from a thread, orphaned, oddly named, 200 deep or 2,000 wide, and several thousand stops on an idle and a busy machine. SIGKILL and SIGQUIT to the command and to its group left no process behind.
+- Pausing the command during the grace, with up to 1 MB of routes unread. All of them counted.
+- Long waits: a race of 7 minutes, an instance or a `--keep` file that takes over a minute to come down a pipe, and an answer that's left unread for 150 s after a signal. A minute of floods took 3 MB of memory.
+- Some 70 candidate lines, with repeated fields, `2.0`, comments beside `NaN`, 500,000 levels and text meant to slow the parser. Odd instances and `--keep` files, and 29 ways to write the deadline.
+
+A process that can't be killed still wasn't tried.
+
+### Bug: a solver can see its workers die before it gets SIGTERM, and lose its routes
+Input: a solver that runs 16 workers under `timeout`, prints its routes at SIGTERM, and gives up if a worker dies. Save it as `boss`, and make it executable.
+
+    #!/bin/bash
+    trap 'echo "{\"routes\": [[2, 3], [1]]}"; exit' TERM
+    for i in $(seq 16); do timeout 60 sleep 60 & done
+    wait -n
+    echo "a worker died before the deadline" >&2; exit 1
+
+Then, 100 times:
+
+    tmp/main examples/town.json ./boss -d 500ms
+
+The right answer costs 92, every time. README.md says that at the deadline the solver and every process that it started get SIGTERM. NOTES.md says that this holds in another process group too, and that what's printed in the grace counts. No worker ends by itself for a minute.
+
+In 7 runs of 100 on an idle machine (4 cores), and 16 of 100 beside four solvers that spin silently, the solver saw a worker die and its trap never ran:
+
+    a worker died before the deadline
+    portfolio: no solver found feasible routes
+    ./boss: 0 verified, 0 rejected, stopped
+
+The exit code was 1. Beside `examples/greedy.py`, it happened in 4 runs of 100, and the command exited with 0 and that solver's dearer plan. The first line above is the solver's own, and nothing that the command prints shows the loss.
+
+It takes workers in a process group of their own, and a solver that only prints at SIGTERM and quickly exits when they end. Without `timeout 60`, none of 400 runs lost anything. It's rarer with fewer workers: none of 200 runs with four, and 6 of about 3,000 with one and a plain `wait`, all on a busy machine.
+
+### For the owner to decide
+These follow NOTES.md, or are only a matter of wording, so they aren't counted as bugs. Each was seen. The numbers go on from the list above.
+
+9. **A wrapper that returns before its solver does loses all its routes, every time.** That's one with `./a & ./b &` and no `wait`, or with `exec setsid ./a`. Both work when piped into `cat`. The summary only says `0 verified, 0 rejected, finished`. Should it say that processes were killed? This is close to 1.
+10. **After `stty tostop`, a solver that writes to standard error is stopped**, though README.md says that it's passed through. Under `timeout` it just freezes until the deadline, and the summary doesn't mention the terminal.
+11. **If the command starts with SIGTERM ignored, a shell solver can't trap it.** It's killed after the grace, without printing its last routes. The answer cost 97 in place of 92, and the summary said `had to be killed`.
+12. **Two messages could send the planner the wrong way.** A fault in customer 2 is reported as `"customers[1]"`, though customers are numbered from 1 everywhere else. `--keep town.json`, with the instance given by mistake, says that `"trucks[0].*"` `isn't known to this version of the program, so a newer one may have saved it`.
