@@ -500,6 +500,25 @@ test "a bad instance or command line starts no solver" {
   })
 }
 
+test "an option that's given twice is refused by name, and starts no solver" {
+  with_tool(() => {
+    write_file("cheap.json", answer_92)
+    write_file("dear.json", answer_97)
+    add_solver("make", [prints(costs_92)])
+    (options, name) = each(
+      ("-d 5s --keep cheap.json --keep dear.json", "--keep"),
+      ("--keep=cheap.json -d 5s --keep=cheap.json", "--keep"),
+      ("--deadline 5s --deadline 1m", "--deadline"),
+      ("-d 5s --deadline=5s", "--deadline"),
+      ("-d5s -d 1m", "-d"),
+    )
+    result = run_command("town.json make {options}")
+    expect result.exit_code == 2 and result.stdout == ""
+    expect result.stderr.contains("{name} was given twice")
+    expect Exec.spawn never called
+  })
+}
+
 // Races one solver that prints these lines, against the answer in first.json.
 fn run_again(first: Str, lines: [Str], instance: Str = town_json) -> CommandResult {
   write_file("day.json", instance)
