@@ -45,4 +45,4 @@
 - The file of `--keep` fits the instance if its routes are feasible, its cost and loads are the true ones, and a driver can keep to its times. They needn't be the times that would be chosen now, so it's still written as it was after a window has been widened.
 - That file is strict JSON, with its fields in any order. One with an unknown field, a second answer or a negative `found_after_ms` holds no answer.
 - If the solvers' copy of the instance can't be made, there's no race and no answer, even with `--keep`.
-- If `--keep` is given twice, only the last file is read, as with any repeated option.
+- An option that's given twice is refused by name before any solver starts, even if both values are the same. A solver may be named twice.

@@ -145,7 +145,7 @@ fn main() -> u8 {
   claim after race.run returned _ { keep.read never called or io.write_stdout called }
   claim after race.run returned _ { (result == 0) == (io.write_stdout returned _) }
 
-  options = cli.read<Options>("portfolio") catch e { return cli.report(e) }
+  options = cli.read<Options>("portfolio", reject_repeats: true) catch e { return cli.report(e) }
   source = io.read(options.instance.path()) catch e { return io.report(2, "portfolio: {e}") }
   instance = fleet.parse(source) catch e {
     return io.report(2, "portfolio: {options.instance}: {e}")

@@ -510,7 +510,7 @@ test "an option that's given twice is refused by name, and starts no solver" {
       ("--keep=cheap.json -d 5s --keep=cheap.json", "--keep"),
       ("--deadline 5s --deadline 1m", "--deadline"),
       ("-d 5s --deadline=5s", "--deadline"),
-      ("-d5s -d 1m", "-d"),
+      ("-d5s -d 1m", "--deadline"),
     )
     result = run_command("town.json make {options}")
     expect result.exit_code == 2 and result.stdout == ""
