@@ -635,6 +635,39 @@ test "an answer that no longer fits the day starts no solver" {
   })
 }
 
+test "a fault in the instance names its customer, counted from 1" {
+  with_tool(() => {
+    write_file("day.json", town_json.replace(`"earliest": 25`, `"earliest": 41`))
+    expect run_on([costs_92], instance: "day.json") == CommandResult {
+      exit_code: 2,
+      stderr: "portfolio: day.json: customer 2: has a window that closes before it opens\n",
+    }
+  })
+}
+
+test "a candidate's null is reported as just that" {
+  with_tool(() => {
+    (line, reason) = each(
+      (`{"routes": [[2, 3], null]}`, "truck 2: is null"),
+      (`{"routes": null}`, `"routes": is null`),
+    )
+    expect_rejection(run_on([line]), reason)
+  })
+}
+
+test "the instance or a solver's line isn't taken for a newer version's answer" {
+  with_tool(() => {
+    (first, reason) = each(
+      (town_json, `truck 1: has a field that no answer has: "capacity"`),
+      (costs_92, `has a field that no answer has: "routes"`),
+    )
+    expect run_again(first, [costs_92]) == CommandResult {
+      exit_code: 2,
+      stderr: "portfolio: first.json: doesn't hold an answer: {reason}\n",
+    }
+  })
+}
+
 type Race = List<Printed> where it.size <= 3
 type Evening = List<Race> where it.size <= 4
 
