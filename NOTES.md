@@ -1,7 +1,7 @@
 # Notes
 
 ## Open questions about the spec
-- What should `--keep` do with an answer that doesn't fit the instance, as when it's another day's, or the day was edited between the races? Writing it again could break rules 1, 2, 3, 5 and 10, so for now it's refused like a file that holds no answer, with the reason. The other choices are to race without it, or to work out new times and a new cost for its routes.
+None.
 
 ## Rules that must always hold
 1. Every customer is visited exactly once.
@@ -39,10 +39,11 @@
 - `found_after_ms` is when the candidate was read, counted from when the solvers were started.
 - An instance with an unknown field is refused, since the field may be a constraint that wouldn't be checked. A candidate's unknown fields are ignored, including its own cost.
 - A candidate's line may have `//` and `/* */` comments, and a comma before `]` or `}`. A line with only a comment counts as rejected. The instance is strict JSON.
+- A message about one customer, truck or stop names it, counted from 1, and then gives any field and the reason, as in `customer 2: "demand": is null` or `truck 1, stop 2: must be a whole number`. A candidate's route is called by its truck. `travel[1][2]` is given as it's indexed, with the depot as 0. A syntax error gives a byte's position instead.
 - If a rejection gives a byte's position, that counts two more for each `NaN` or infinity before it.
 - A blank line from a solver is skipped. Any other line that isn't a candidate counts as rejected. So does any line of over 1 MiB plus 64 bytes for each customer and truck, counting its line ending.
 - A candidate may have empty routes, which cost nothing, or fewer routes than trucks. The trucks after its last route stay home, and aren't listed in the answer. One with more routes than trucks is rejected, even if some are empty.
-- The file of `--keep` fits the instance if its routes are feasible, its cost and loads are the true ones, and a driver can keep to its times. They needn't be the times that would be chosen now, so it's still written as it was after a window has been widened.
-- That file is strict JSON, with its fields in any order. One with an unknown field, a second answer or a negative `found_after_ms` holds no answer.
+- The file of `--keep` fits the instance if its routes are feasible, its cost and loads are the true ones, and a driver can keep to its times. They needn't be the times that would be chosen now, so it's still written as it was after a window has been widened. One that doesn't fit is refused, with the reason.
+- That file is strict JSON, with its fields in any order. One with an unknown field, a second answer or a negative `found_after_ms` holds no answer. The message for an unknown field, as in the instance or a solver's line, says that it `has a field that no answer has`, and names it.
 - If the solvers' copy of the instance can't be made, there's no race and no answer, even with `--keep`.
 - An option that's given twice is refused by name before any solver starts, even if both values are the same. A solver may be named twice.

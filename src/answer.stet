@@ -1,5 +1,6 @@
 // The final answer, as the JSON that's written out, and that a later race may read back.
 import json { Json }
+import ./fault { Fault }
 import ./fleet { Instance }
 import ./leaderboard { Origin, Winner }
 import ./verifier { Trip, Violation }
@@ -10,7 +11,7 @@ data Answer { solver: Text, found_after_ms: Int, cost: Int, trucks: List<Trip> }
 Answer is Json { is_saved = true }
 
 // Why some bytes aren't an answer for this instance.
-pub type Refusal = malformed(json.Error) | impossible_time(ms: Int) | misfit(Violation)
+pub type Refusal = malformed(Fault) | impossible_time(ms: Int) | misfit(Violation)
 
 Refusal is Shown {
   fn text(self) -> LogLine {
@@ -70,8 +71,8 @@ pub fn parse(source: [u8], instance: Instance) -> Winner {
     }
   }
 
-  Answer { solver, found_after_ms, cost, trucks } = json.decode_saved<Answer>(source) catch e {
-    fail Refusal.malformed(e)
+  Answer { solver, found_after_ms, cost, trucks } = json.decode_saved<Answer>(source) catch error {
+    fail Refusal.malformed(Fault { error })
   }
 
   elapsed = Duration.from_ms(found_after_ms)

@@ -1,5 +1,6 @@
 // The fleet instance: the trucks, the customers and the travel times between them.
 import json { Json }
+import ./fault { Fault }
 
 // Times and loads are in whatever units the planner uses. All trucks and windows share one clock.
 pub type Time = u32
@@ -32,7 +33,9 @@ pub data Instance { trucks: List<Truck>, customers: List<Customer>, travel: List
 Instance is Json
 
 // An unknown field is refused, since it may be a constraint that the verifier wouldn't check.
-pub fn parse(source: [u8]) -> Instance { json.decode_strict<Instance>(source) }
+pub fn parse(source: [u8]) -> Instance {
+  json.decode_strict<Instance>(source) catch error { fail Fault { error } }
+}
 
 pub fn Instance.has_customer(self, number: Int) -> Bool { 1 <= number <= @customers.size }
 

@@ -19,7 +19,7 @@ test "unloading is optional, and null counts as left out" {
   }
 
   expect error_after(`"demand": 4`, `"demand": 4, "unloading": ` + each("-1", "4294967296"))
-    == `"customers[0].unloading": must be 0 to 4294967295`
+    == `customer 1: "unloading": must be 0 to 4294967295`
 }
 
 test "a shift may be one moment or open at either end, but not backward" {
@@ -30,13 +30,13 @@ test "a shift may be one moment or open at either end, but not backward" {
   )
   expect error_after(`"capacity": 6`, `"capacity": 6, ` + shift) == "no error"
   expect error_after(`"capacity": 6`, `"capacity": 6, "shift_start": 10, "shift_end": 9`)
-    == `"trucks[1]": has a shift that ends before it starts`
+    == `truck 2: has a shift that ends before it starts`
 }
 
 test "a truck's limits have to be in range" {
   field = each("shift_start", "shift_end", "max_duration")
   expect error_after(`"capacity": 6`, "\"capacity\": 6, \"{field}\": {each(-1, 4294967296)}")
-    == "\"trucks[1].{field}\": must be 0 to 4294967295"
+    == "truck 2: \"{field}\": must be 0 to 4294967295"
 }
 
 test "a day with no customers is an instance" {
@@ -45,20 +45,20 @@ test "a day with no customers is an instance" {
 
 test "a number has to be whole and in range" {
   expect error_after(`"demand": 4`, each(`"demand": -4`, `"demand": 4294967296`))
-    == `"customers[0].demand": must be 0 to 4294967295`
+    == `customer 1: "demand": must be 0 to 4294967295`
   expect error_after(`"demand": 4`, `"demand": 4.5`)
-    == `"customers[0].demand": must be a whole number`
+    == `customer 1: "demand": must be a whole number`
 }
 
 test "a missing or unknown field is refused" {
-  expect error_after(`"demand": 4,`, "") == `"customers[0].demand": is needed`
+  expect error_after(`"demand": 4,`, "") == `customer 1: "demand": is needed`
   expect error_after(`"demand": 4`, `"demand": 4, "service": 5`).ends_with("isn't allowed here")
 }
 
 test "a window may be one moment, but not backward" {
   expect error_after(`"latest": 40`, `"latest": 25`) == "no error"
   expect error_after(`"latest": 40`, `"latest": 24`)
-    == `"customers[1]": has a window that closes before it opens`
+    == `customer 2: has a window that closes before it opens`
 }
 
 test "the matrix has to cover every place" {

@@ -315,7 +315,7 @@ test "a shift that ends before it starts is refused" {
     trucks = `[{"capacity": 10, "shift_start": 10, "shift_end": 9}, {"capacity": 6}]`
     expect run_day(trucks, [], [costs_92]) == CommandResult {
       exit_code: 2,
-      stderr: "portfolio: day.json: \"trucks[0]\": has a shift that ends before it starts\n",
+      stderr: "portfolio: day.json: truck 1: has a shift that ends before it starts\n",
     }
   })
 }

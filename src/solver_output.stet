@@ -1,6 +1,7 @@
 // Turns what one solver prints into candidates, a line for each, and counts how they fare.
 import json { Json }
 import streams
+import ./fault { Fault }
 import ./fleet { Instance }
 import ./leaderboard { Leaderboard, Offer, Origin, Winner }
 import ./verifier { Route }
@@ -110,8 +111,8 @@ pub fn SolverOutput.read(
 
     if not has_line { return }
     if @lines.line().trim().is_empty() { continue }
-    candidate = parse_candidate(@lines.line()) catch e {
-      @reject("{e}")
+    candidate = parse_candidate(@lines.line()) catch error {
+      @reject("{Fault { error }}")
       continue
     }
 

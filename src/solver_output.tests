@@ -139,7 +139,7 @@ test reason_for {
   "[[1, 2], [3], []]" => "it needs 3 trucks, and the fleet has 2"
   "[[1, 2], [4]]"     => "there's no customer 4"
   "[[1, 2], [3, 2]]"  => "customer 2 is visited twice"
-  "[[1, 2], [NaN]]"   => `"routes[1][0]": must be a whole number`
+  "[[1, 2], [NaN]]"   => "truck 2, stop 1: must be a whole number"
   "[[3], [1, 2]]"     => "truck 2 carries 10, and holds 6"
   "[[2, 1], [3]]"     => "customer 1 is reached at 31, and closes at 30"
 }
