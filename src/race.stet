@@ -81,10 +81,10 @@ pub fn run(
   claim before exec.start(_, options) { options.output is :pipe }
 
   // Each is stopped and has exited by the end. With these options, an exit is only reported once
-  // the solver and all that it started are gone.
+  // the solver and all that it started are gone, and none of them is killed for outliving it.
   claim fails or every index in 0..programs.size { Children<Int>.stop(key: index) called }
   claim fails or every index in 0..programs.size { has_exited(index) }
-  claim before exec.start(_, options) { options.group == :tree(0s) }
+  claim before exec.start(_, options) { options.group == :tree(forever) }
   claim before Children<Int>.add(_, _, _, _, stop) { stop.after_kill == forever }
 
   // The winner is the cheapest of the feasible candidates that were read.

@@ -1,5 +1,6 @@
 #!/usr/bin/env python3
 """Races solvers that are made of several processes, in the built program."""
+import itertools
 import os
 import shutil
 from pathlib import Path
@@ -27,6 +28,51 @@ def a_wrapper_may_return_before_its_solvers():
         assert summary == f"./wrapper: {verified} verified, 0 rejected, finished\n", summary
 
 
+# The ways for a wrapper to start a process and not wait for it.
+LAUNCHES = [
+    "{} &",
+    "({} &)",
+    "setsid -f {}",
+    "timeout 60 {} &",
+    "{} | (trap '' TERM; cat) &",
+    "sh -c 'sleep 0.2; setsid -f {}' &",
+]
+
+# What the wrapper does next, and what the summary then says if nothing is left at the deadline.
+WRAPPER_ENDINGS = {
+    "exit 0": "finished",
+    "exit 3": "failed with exit code 3",
+    "kill -KILL $$": "ended by signal 9",
+    "exec sleep 60": "stopped",
+}
+
+# What the process does, and what the summary says because of it.
+WORKERS = {
+    "sleep 0.3; cat best": None,
+    "cat best; exec sleep 60": "stopped",
+    "cat best; exec sleep 60 > /dev/null": "stopped",
+    "trap 'trap \"\" TERM; sleep 0.2; cat best; exit' TERM; sleep 60 & wait": "stopped",
+    "trap '' TERM; cat best; exec sleep 60": "had to be killed",
+}
+
+
+def a_solver_is_all_of_its_processes():
+    """Its routes count, and it's over when the last of them is, however they were started."""
+    for work, verdict in WORKERS.items():
+        worker = solver("worker", work)
+        expected = {
+            solver(f"wrapper{number}", f"{launch.format(worker)}\n{ending}"):
+                verdict or WRAPPER_ENDINGS[ending]
+            for number, (launch, ending) in enumerate(itertools.product(LAUNCHES, WRAPPER_ENDINGS))
+        }
+        race = start(expected, deadline_seconds=3)
+        _, summary = finish(race, process_count=2 * len(expected), seconds_left=3)
+        assert summary.splitlines() == [
+            f"{wrapper}: 1 verified, 0 rejected, {ending}" for wrapper, ending in expected.items()
+        ], (work, summary)
+
+
 os.mkdir("temp")
 write_town()
 a_wrapper_may_return_before_its_solvers()
+a_solver_is_all_of_its_processes()
