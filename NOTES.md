@@ -18,6 +18,8 @@ None.
 12. An instance without `unloading`, `shift_start`, `shift_end` or `max_duration` gets the verdicts, costs and arrivals of trucks that all leave at time 0.
 13. A second race with `--keep` never gives a dearer plan for the day than the first did. Rules 1, 2, 3 and 10 hold for an answer that's written again, too.
 14. Without `--keep`, that option changes nothing.
+15. Feasible routes count, whichever of a solver's processes prints them.
+16. No process that a solver started holds up the deadline, and all have exited before the answer is written, but for the two cases in rule 6.
 
 ## Other rules
 - A candidate's cost is the travel time of all trucks, with the drive back to the depot and without waits or unloading.
@@ -27,12 +29,13 @@ None.
 - Trucks are checked in order. The reason given for one is the first of: its load, a late customer if it leaves at its `shift_start`, a return after its `shift_end` for that departure, and a shortest day that's over its `max_duration`.
 - The deadline is a length of time, counted from when the solvers are started.
 - A candidate that's read during the second of grace counts, so a winner's time can be a little past the deadline.
-- The race ends before the deadline if every solver has exited.
+- The race ends before the deadline if every solver, and all that it started, has exited.
+- The summary says `stopped` if any of a solver's processes was left at the deadline, and `had to be killed` if any was left after the grace. Otherwise it gives the exit code or signal of the program that was named.
 - A solver that can't start, or that fails, doesn't change the exit code. What it printed before it failed still counts.
 - A solver's standard input is a file: one private copy of the instance in `$TMPDIR` or /tmp, which is removed once the solvers have started. A leading byte-order mark is left out.
 - SIGTERM goes to a solver and to every process that it started, even in another process group. So one that a wrapper script runs under `timeout`, with or without `exec`, gets SIGTERM and the second of grace, and its last routes count. It may get SIGTERM more than once, since `timeout` passes its own on. A filter in the wrapper, as in `solver | tee log`, gets SIGTERM too, and has to ignore it to pass those routes on.
 - A solver that uses the terminal, as to ask for a password, is stopped.
-- Processes that a solver leaves behind when it exits before it's stopped are killed at once, with no SIGTERM. One that can't be killed, as under sudo, is given up on within 10 seconds, with a line on standard error.
+- A process that can't be killed, as under sudo, is given up on within 10 seconds, with a line on standard error.
 - A signal that was ignored when the command started stays ignored, as SIGHUP is under nohup and Ctrl-C is after a script's `&`.
 - A signal that comes while the solvers are being started keeps the rest from starting.
 - Ctrl-\ prints where the command was waiting, on standard error.

@@ -70,6 +70,8 @@ A solver is any program. It's started with no arguments, so give it options in a
 
 Other fields are ignored, and may hold `NaN`, `Infinity` and `-Infinity`, spelled just so, at any depth. A candidate with one of those in `routes` is rejected.
 
+A solver has only finished once it and every process that it started have exited, whatever its exit code, and until then what any of them prints counts as that solver's. So a wrapper may start its solvers with `&` and return. It also means that a helper that never exits keeps the race going until the deadline.
+
 At the deadline the solver and every process that it started get SIGTERM, and a second later they're killed. Its standard error is passed through. Solvers run with your rights, and aren't sandboxed.
 
 ## What's proved

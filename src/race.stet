@@ -1,7 +1,7 @@
 // Runs the solvers side by side, from one loop that owns them and the leaderboard.
 import children { Children }
 import cli
-import exec
+import exec { Exec }
 import io
 import json
 import tasks
@@ -15,11 +15,19 @@ const grace = 1s
 // The instance's parser skips this, but a solver's may not.
 const byte_order_mark = "\u{feff}"
 
-pub data SolverReport { name: Text, tally: Tally, ending: exec.RunResult }
+// What it took to stop a solver. Its `ending` can't say, since that's only of its first process.
+pub type Force = sigterm | sigkill
+
+pub data SolverReport { name: Text, tally: Tally, ending: exec.RunResult, force: Force? }
 
 pub data Outcome { winner: Winner?, solvers: List<SolverReport> }
 
-type Solver { name: Text, output: SolverOutput, ending: exec.RunResult? = none }
+type Solver {
+  name: Text,
+  output: SolverOutput,
+  ending: exec.RunResult? = none,
+  force: Force? = none,
+}
 
 type Race {
   started: MonotonicTime,
@@ -104,10 +112,7 @@ pub fn run(
 
   var race = Race.begin(instance, source, programs)
   tasks.limit_waits(deadline - race.elapsed(), () => race.follow(may_leave_early: true))
-
-  // `stop_all` would drop the candidates that haven't been read yet.
-  for index in 0..race.solvers.size { race.processes.stop(index) }
-  tasks.uncanceled(forever, () => race.follow(may_leave_early: false))
+  tasks.uncanceled(forever, () => race.finish())
 
   Outcome { winner: race.board.best, solvers: race.solvers.map(solver => solver.report()) }
 }
@@ -142,7 +147,7 @@ fn Race.start(edit self, program: cli.Setting, input: Path) {
     input: :file(input, :read),
     output: :pipe,
     error: :inherit,
-    group: :tree(0s),  // A solver only counts as exited once all that it started has too.
+    group: :tree(forever),  // A solver only counts as exited once all that it started has too.
     input_permit: exec.any_input(),
   }
 
@@ -153,6 +158,34 @@ fn Race.start(edit self, program: cli.Setting, input: Path) {
   if not @processes.add(index, exec.start(command_for(program), options), stop: stop) {
     panic("each solver has an index of its own")
   }
+}
+
+// Stops the solvers that are still running, and reads all that they print until they've exited.
+fn Race.finish(edit self) {
+  for child in @mark_running(:sigterm) {
+    _ = Exec.signal(child, :term, group: true)
+    _ = Exec.signal(child, :cont, group: true)  // It may be paused.
+  }
+
+  tasks.limit_waits(grace, () => @follow(may_leave_early: true))
+  for child in @mark_running(:sigkill) { _ = Exec.signal(child, :kill, group: true) }
+
+  // This gives up on a pipe that something else holds open. `stop_all` would drop what's in it.
+  for index in 0..@solvers.size { @processes.stop(index) }
+  @follow(may_leave_early: false)
+}
+
+// Returns the solvers that have any process left, and notes that they needed this force.
+fn Race.mark_running(edit self, force: Force) -> List<exec.ChildId> {
+  var running = List<exec.ChildId>()
+  for index in 0..@solvers.size {
+    if @processes.child(index) is some(child) and not Exec.has_ended(child) {
+      @solvers[index].force = force
+      running.push(child)
+    }
+  }
+
+  running
 }
 
 // Handles what the solvers do until they've all exited, or if it may leave early, until the task is
@@ -213,5 +246,5 @@ fn Solver.report(self) -> SolverReport {
   proved require @ending is not none
 
   ending = @ending else panic("every solver is proved to have exited")
-  SolverReport { name: @name, tally: @output.tally, ending }
+  SolverReport { name: @name, tally: @output.tally, ending, force: @force }
 }

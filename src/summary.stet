@@ -1,5 +1,4 @@
 // Tells the planner how each solver and any earlier answer fared, on standard error.
-import exec
 import io
 import system
 import ./keep { Earlier }
@@ -10,7 +9,7 @@ pub fn log(solver: SolverReport) {
   name = system.unquoted_line(solver.name)
   tally = solver.tally
   counts: LogLine = "{tally.verified} verified, {tally.rejected} rejected"
-  print_line("{name}: {counts}, {describe(solver.ending)}")
+  print_line("{name}: {counts}, {describe_ending(solver)}")
   if tally.first_rejection is some(first) {
     print_line("{name}: line {first.line_number} was the first rejected: {first.reason}")
   }
@@ -24,13 +23,15 @@ pub fn log_earlier(earlier: Earlier, best: Winner?) {
 // Waits for as long as the reader takes. After a signal, `Log.line` would drop the line in 5 s.
 pub fn print_line(line: LogLine) { io.print_error("{line}") }
 
-fn describe(ending: exec.RunResult) -> LogLine {
-  match ending.status {
+fn describe_ending(solver: SolverReport) -> LogLine {
+  match solver.ending.status {
+    :needs_terminal => "stopped for using the terminal"
+    _ if solver.force == :sigkill => "had to be killed"
+    _ if solver.force == :sigterm => "stopped"
+    :canceled => "stopped"
     :exited(0) => "finished"
     :exited(code) => "failed with exit code {code}"
     :killed(signal) => "ended by signal {signal}"
-    :canceled => if ending.stop_result is some(:killed(9)) { "had to be killed" } else { "stopped" }
-    :needs_terminal => "stopped for using the terminal"
     :not_runnable => "couldn't start: it isn't a program"
     :failed(cause) => "couldn't start: {cause}"
     :timed_out | :too_large => panic("a solver has no time or output limit of its own")

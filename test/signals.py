@@ -130,18 +130,18 @@ def a_signal_that_was_ignored_at_startup_stays_ignored(ignored):
 
 def being_killed_leaves_nothing_behind(way_out, is_stopping):
     write_instance(3)
-    Path("ready").unlink(missing_ok=True)
     race = start([
-        solver("stubborn", "trap '' TERM; setsid sleep 60 & echo $! >> pids; touch ready; wait"),
+        solver("stubborn", "trap '' TERM; setsid sleep 60 & echo $! >> pids; wait"),
+        solver("leaver", "trap '' TERM; setsid sleep 60 & echo $! >> pids"),
     ], deadline_seconds=60)
-    wait_until(lambda: os.path.exists("ready") and not os.listdir("temp"))
+    wait_until(lambda: len(Path("pids").read_text().split()) == 4 and not os.listdir("temp"))
     if is_stopping:
         race.send_signal(signal.SIGINT)
         time.sleep(0.1)
     race.send_signal(way_out)
     assert race.wait(SLACK_SECONDS) == -way_out, race.returncode
     pids = Path("pids").read_text().split()
-    assert len(pids) == 2, pids
+    assert len(pids) == 4, pids
     wait_until(lambda: not any(os.path.exists(f"/proc/{pid}") for pid in pids))
 
 
