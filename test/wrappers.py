@@ -72,7 +72,23 @@ def a_solver_is_all_of_its_processes():
         ], (work, summary)
 
 
+def a_solver_is_told_to_stop_before_it_sees_a_worker_die():
+    Path("boss").write_text("""#!/bin/bash
+        trap 'echo "$best"; exit' TERM
+        best=$(cat best)
+        for i in $(seq 16); do timeout 60 sleep 60 & done
+        wait -n
+        exit 1
+    """)
+    os.chmod("boss", 0o755)
+    for _ in range(5):
+        race = start(["./boss"] * 10, deadline_seconds=2)
+        _, summary = finish(race, process_count=0, seconds_left=2)
+        assert summary.splitlines() == ["./boss: 1 verified, 0 rejected, stopped"] * 10, summary
+
+
 os.mkdir("temp")
 write_town()
 a_wrapper_may_return_before_its_solvers()
 a_solver_is_all_of_its_processes()
+a_solver_is_told_to_stop_before_it_sees_a_worker_die()
