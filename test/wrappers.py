@@ -3,6 +3,9 @@
 import itertools
 import os
 import shutil
+import signal
+import subprocess
+import time
 from pathlib import Path
 
 from races import finish, solver, start
@@ -87,8 +90,54 @@ def a_solver_is_told_to_stop_before_it_sees_a_worker_die():
         assert summary.splitlines() == ["./boss: 1 verified, 0 rejected, stopped"] * 10, summary
 
 
+def sigterm_reaches_a_process_before_any_that_it_started(is_interrupted):
+    shutil.copy(Path(__file__).parent / "boss.py", "boss.py")
+    wrappers = [
+        solver(f"wrapper{number}", launch.format("python3 boss.py"))
+        for number, launch in enumerate(["exec {}", "{}; true", "{} &", "setsid -f {}"])
+    ]
+    race = start(wrappers, deadline_seconds=60 if is_interrupted else 3)
+    if is_interrupted:
+        time.sleep(3)
+        race.terminate()
+    _, summary = finish(race, process_count=len(wrappers), seconds_left=3)
+    assert summary.splitlines() == [
+        f"{wrapper}: 1 verified, 0 rejected, stopped" for wrapper in wrappers
+    ], summary
+
+
+def one_sigterm_is_all_that_a_solver_gets():
+    """A second would end one that only handles the first, or what it runs to print its routes."""
+    solvers = [
+        solver("once", "trap 'trap - TERM; sleep 0.2; cat best; exit' TERM; sleep 60 & wait"),
+        solver("asker", "trap 'trap : TERM; sleep 0.2 && cat best; exit' TERM; sleep 60 & wait"),
+        solver("leaver", "trap '(sleep 0.2 && cat best) & exit' TERM; sleep 60 & wait"),
+        solver("paused", "trap 'cat best; exit' TERM; kill -STOP $$"),
+        solver("paused_inside", "./paused; true"),
+    ]
+    _, summary = finish(start(solvers, deadline_seconds=2), process_count=6, seconds_left=2)
+    assert summary.splitlines() == [
+        f"{each}: 1 verified, 0 rejected, stopped" for each in solvers
+    ], summary
+
+
+def a_process_that_no_solver_started_gets_no_signal():
+    """This one is even the command's own child, as a shell's `> >(tee answer)` can be."""
+    solver("idle", "cat best; sleep 60 & wait")
+    script = 'sleep 60 > /dev/null 2>&1 & echo $!; exec "$PROGRAM" instance.json ./idle -d 1s'
+    run = subprocess.run(["sh", "-c", script], capture_output=True, text=True, timeout=60)
+    bystander = int(run.stdout.splitlines()[0])
+    state = Path(f"/proc/{bystander}/stat").read_text().split()[2]
+    os.kill(bystander, signal.SIGKILL)
+    assert run.returncode == 0 and state == "S", (run, state)
+
+
 os.mkdir("temp")
 write_town()
 a_wrapper_may_return_before_its_solvers()
 a_solver_is_all_of_its_processes()
 a_solver_is_told_to_stop_before_it_sees_a_worker_die()
+sigterm_reaches_a_process_before_any_that_it_started(is_interrupted=False)
+sigterm_reaches_a_process_before_any_that_it_started(is_interrupted=True)
+one_sigterm_is_all_that_a_solver_gets()
+a_process_that_no_solver_started_gets_no_signal()
