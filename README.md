@@ -72,7 +72,7 @@ Other fields are ignored, and may hold `NaN`, `Infinity` and `-Infinity`, spelle
 
 A solver has only finished once it and every process that it started have exited, whatever its exit code, and until then what any of them prints counts as that solver's. So a wrapper may start its solvers with `&` and return. It also means that a helper that never exits keeps the race going until the deadline.
 
-At the deadline the solver and every process that it started get SIGTERM, and a second later they're killed. Its standard error is passed through. Solvers run with your rights, and aren't sandboxed.
+At the deadline the program that you named gets SIGTERM, and then every process that it had started does. A second later, any that are left are killed. Its standard error is passed through. Solvers run with your rights, and aren't sandboxed.
 
 ## What's proved
 These are proved against the definitions in [src/rules.stet](src/rules.stet).

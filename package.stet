@@ -2,7 +2,7 @@ stet 55 sha384:26ddffcae810c9e652173bd82c143449b901fbec22662ef3d37be99e9c436ea6b
 
 // All that this program may access. If its code needs more, stet check says what to add.
 limits src/main.stet
-  may read $1, $--keep
+  may read $1, $--keep, /proc  // That's where the solvers' processes are found.
   may edit $TMPDIR, /tmp  // The solvers read a temporary copy of the instance.
   may run anything  // The solvers are a list on the command line, which a limit can't name.
-  only src/race may use programs
+  only src/race, src/sigterm may use programs

@@ -7,6 +7,7 @@ import json
 import tasks
 import ./fleet { Instance }
 import ./leaderboard { Leaderboard, Origin, Winner }
+import ./sigterm
 import ./solver_output { SolverOutput, Tally }
 
 // How long a solver has to print its last candidate and exit, between SIGTERM and SIGKILL.
@@ -162,11 +163,7 @@ fn Race.start(edit self, program: cli.Setting, input: Path) {
 
 // Stops the solvers that are still running, and reads all that they print until they've exited.
 fn Race.finish(edit self) {
-  for child in @mark_running(:sigterm) {
-    _ = Exec.signal(child, :term, group: true)
-    _ = Exec.signal(child, :cont, group: true)  // It may be paused.
-  }
-
+  sigterm.send(@mark_running(:sigterm))
   tasks.limit_waits(grace, () => @follow(may_leave_early: true))
   for child in @mark_running(:sigkill) { _ = Exec.signal(child, :kill, group: true) }
 
