@@ -41,7 +41,8 @@ None.
 - A signal that was ignored when the command started stays ignored, as SIGHUP is under nohup and Ctrl-C is after a script's `&`.
 - A signal that comes while the solvers are being started keeps the rest from starting.
 - Ctrl-\ prints where the command was waiting, on standard error.
-- `found_after_ms` is when the candidate was read, counted from when the solvers were started.
+- While several solvers have output to check, each gets an even share of the time, whatever it prints. One that prints faster than its share allows has to wait, and none of its lines is dropped.
+- `found_after_ms` is when the candidate was read and checked, counted from when the solvers were started.
 - An instance with an unknown field is refused, since the field may be a constraint that wouldn't be checked. A candidate's unknown fields are ignored, including its own cost.
 - A candidate's line may have `//` and `/* */` comments, and a comma before `]` or `}`. A line with only a comment counts as rejected. The instance is strict JSON.
 - A message about one customer, truck or stop names it, counted from 1, and then gives any field and the reason, as in `customer 2: "demand": is null` or `truck 1, stop 2: must be a whole number`. A candidate's route is called by its truck. `travel[1][2]` is given as it's indexed, with the depot as 0. A syntax error gives a byte's position instead.

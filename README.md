@@ -70,6 +70,8 @@ A solver is any program. It's started with no arguments, so give it options in a
 
 Other fields are ignored, and may hold `NaN`, `Infinity` and `-Infinity`, spelled just so, at any depth. A candidate with one of those in `routes` is rejected.
 
+The solvers share the time for checking their lines evenly. So one that floods its output can slow the others down as much as one more busy solver would, and no more. Its own feasible routes still count.
+
 A solver has only finished once it and every process that it started have exited, whatever its exit code, and until then what any of them prints counts as that solver's. So a wrapper may start its solvers with `&` and return. It also means that a helper that never exits keeps the race going until the deadline.
 
 At the deadline the program that you named gets SIGTERM, and then every process that it had started does. A second later, any that are left are killed. Its standard error is passed through. Solvers run with your rights, and aren't sandboxed.
@@ -102,7 +104,7 @@ With `--keep`:
 - Every answer that's written fits its instance. That a later `--keep` accepts it is only tested.
 
 ### Where the proofs stop
-- **A solver's output.** The proofs are about the lines that were read. That all of a solver's output is read, and is split into the right lines with only overlong ones dropped, is only tested. A solver that floods its output slows the reading of the others, so their best routes may not be read by the deadline ([REVIEWS.md](REVIEWS.md)).
+- **A solver's output.** The proofs are about the lines that were read. That all of a solver's output is read, and is split into the right lines with only overlong ones dropped, is only tested. So is that a flood takes no more than its even share of the time.
 - **NaN and the infinities.** A line that isn't a candidate as strict JSON is first rewritten, with those words in quotes. That this leaves its routes alone is only tested.
 - **Exits.** The reports come from Stet's `children` library. That a process is really gone by then is only tested. A process that a solver leaves behind and that can't be killed, as under sudo, may outlive the answer. So may a solver's other processes if something kills `stet-exec`, the helper that watches them.
 - **The instance.** The proofs are about the instance as it was parsed from the named file.

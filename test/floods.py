@@ -26,10 +26,10 @@ def nonsense_does_not_cost_another_solver_its_best_routes():
     assert summary.startswith("./honest: 3000 verified, 0 rejected, finished\n"), summary
 
 
-def seconds_to_best(floods, delay_seconds=0):
+def seconds_to_best(printer, floods, delay_seconds=0):
     """How long the honest solver's candidates take to be read, from when it begins to print."""
     Path("done").unlink(missing_ok=True)
-    honest = solver("honest", f"sleep {delay_seconds}; cat steps; touch done")
+    honest = solver("honest", f"sleep {delay_seconds}; {printer}; touch done")
     race = start([*floods, honest], deadline_seconds=60)
     while not os.path.exists("done") and race.poll() is None:
         time.sleep(0.05)
@@ -43,24 +43,29 @@ def a_flood_takes_no_more_than_its_even_share():
     """Whatever it prints, however many there are, and whoever was printing first."""
     Path("nested").write_text('{"notes": ' + "[" * 1_000_000 + "\n")
     Path("words").write_text('{"notes": [' + "NaN," * 250_000 + "\n")
-    for script, count, delay_seconds in [
-        ("exec yes", 1, 0),
-        ("exec yes", 10, 0),
-        ("exec yes", 1, 2),
-        ("sleep 2; exec yes", 1, 2),
-        ("exec yes ''", 1, 0),
-        ("exec yes '{\"routes\": []}'", 1, 0),
-        ('exec yes "$(cat worse)"', 1, 0),
-        ("exec cat /dev/zero", 1, 0),
-        ("while :; do echo y; done", 1, 0),
-        ("while cat nested; do :; done", 1, 0),
-        ("while cat words; do :; done", 1, 0),
+
+    # This one is slower than the command, so its pipe is often empty.
+    slow = "python3 -c 'for line in open(\"steps\"): sum(range(10_000)); print(line, flush=True)'"
+    for printer, script, count, delay_seconds in [
+        ("cat steps", "exec yes", 1, 0),
+        ("cat steps", "exec yes", 10, 0),
+        ("cat steps", "exec yes", 1, 2),
+        ("cat steps", "sleep 2; exec yes", 1, 2),
+        ("cat steps", "exec yes ''", 1, 0),
+        ("cat steps", "exec yes '{\"routes\": []}'", 1, 0),
+        ("cat steps", 'exec yes "$(cat worse)"', 1, 0),
+        ("cat steps", "exec cat /dev/zero", 1, 0),
+        ("cat steps", "while :; do echo y; done", 1, 0),
+        ("cat steps", "while cat nested; do :; done", 1, 0),
+        ("cat steps", "while cat words; do :; done", 1, 0),
+        (slow, "exec yes", 1, 0),
+        (slow, "while cat nested; do :; done", 1, 0),
     ]:
-        even_share = seconds_to_best([]) * (count + 1)
-        seconds = seconds_to_best([solver("flood", script)] * count, delay_seconds)
+        even_share = seconds_to_best(printer, []) * (count + 1)
+        seconds = seconds_to_best(printer, [solver("flood", script)] * count, delay_seconds)
 
         # The rest allows for a machine that gets busier between the two races.
-        assert seconds < 3 * even_share + 1, (script, count, seconds, even_share)
+        assert seconds < 3 * even_share + 1, (printer, script, count, seconds, even_share)
 
 
 def a_solver_may_print_nonsense_before_its_routes():
@@ -70,8 +75,17 @@ def a_solver_may_print_nonsense_before_its_routes():
     assert summary.startswith("./late: 1 verified, 100000 rejected, finished\n"), summary
 
 
+def a_flood_that_outlives_its_solver_does_not_hold_up_the_deadline():
+    """It does that by killing its helper. It then ends when its pipe is closed."""
+    stray = solver("stray", "setsid timeout 60 yes 2> /dev/null & sleep 0.5; kill -KILL $PPID")
+    race = start([stray, solver("slow", "sleep 1; cat best")], deadline_seconds=3)
+    answer, summary = finish(race, process_count=2, seconds_left=3)
+    assert answer["cost"] == 6000, summary
+
+
 os.mkdir("temp")
 write_day()
 nonsense_does_not_cost_another_solver_its_best_routes()
 a_flood_takes_no_more_than_its_even_share()
 a_solver_may_print_nonsense_before_its_routes()
+a_flood_that_outlives_its_solver_does_not_hold_up_the_deadline()
