@@ -78,6 +78,12 @@ expect_exit 0 "$PROGRAM" --keep 'evening/first race.json' town.json ./cheat ./mi
 cmp out 'evening/first race.json'
 [ "$(tail -n 1 err)" = 'evening/first race.json: kept' ]
 
+# Routes can beat it even if they're printed after their solver has returned.
+solver detached 'setsid -f sh -c "sleep 0.3; printenv COSTS_92"'
+expect_exit 0 "$PROGRAM" town.json ./detached --deadline 1m --keep 'evening/first race.json'
+expect_text out '"cost":92'
+expect_text err 'evening/first race.json: beaten'
+
 expect_exit 2 "$PROGRAM" town.json ./reader --deadline 1h --keep evening
 expect_text err "\"evening\": it's a folder"
 
