@@ -34,7 +34,7 @@ None.
 - A solver that can't start, or that fails, doesn't change the exit code. What it printed before it failed still counts.
 - A solver's standard input is a file: one private copy of the instance in `$TMPDIR` or /tmp, which is removed once the solvers have started. A leading byte-order mark is left out.
 - SIGTERM goes to a solver and to every process that it started, even in another process group. So one that a wrapper script runs under `timeout`, with or without `exec`, gets SIGTERM and the second of grace, and its last routes count. It may get SIGTERM more than once, since `timeout` passes its own on. A filter in the wrapper, as in `solver | tee log`, gets SIGTERM too, and has to ignore it to pass those routes on.
-- The program that was named gets SIGTERM first, and just once. The rest follow within a few milliseconds, oldest first. A process that's started from that first SIGTERM on gets none, so a solver may run one to print its routes. It's killed with the rest when the grace is over.
+- The program that was named gets SIGTERM first, and just once. The rest follow within a few milliseconds, oldest first. A process that's started once the command has begun to send them gets none, so a solver may run one to print its routes. It's killed with the rest when the grace is over.
 - Without /proc, SIGTERM goes to all of a solver's processes in no particular order.
 - A solver that uses the terminal, as to ask for a password, is stopped.
 - A process that can't be killed, as under sudo, is given up on within 10 seconds, with a line on standard error.

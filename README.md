@@ -14,7 +14,7 @@ The answer is one line of JSON on standard output, shown wrapped here. `cost` is
 
 Standard error then says how each solver ended, how many of its candidates were verified and rejected, and why the first was rejected.
 
-The exit code is 0 for an answer, 1 if no candidate was feasible and there's no `--keep`, 2 for a bad command line, instance or `--keep` file or if a temporary copy of the instance can't be made, and 3 if the answer couldn't be written.
+The exit code is 0 for an answer, 1 if no candidate was feasible and there's no `--keep`, 2 for a bad command line, instance or `--keep` file or if a temporary copy of the instance can't be made, and 3 if the answer couldn't be written. An option that's given twice makes a bad command line. Messages count customers, trucks and stops from 1.
 
 Once the solvers have started, Ctrl-C, SIGTERM and SIGHUP do no more than end the race, however many come and whenever. The solvers keep their second of grace, the whole answer and the summary are written, however long their reader takes, and the command then ends by one of those signals. Under nohup, SIGHUP is ignored. If a stop is stuck, Ctrl-\ (SIGQUIT) and SIGKILL are the way out: they end the command at once, and its solvers with it, and what hasn't been written is lost.
 
@@ -72,7 +72,7 @@ Other fields are ignored, and may hold `NaN`, `Infinity` and `-Infinity`, spelle
 
 The solvers share the time for checking their lines evenly. So one that floods its output can slow the others down as much as one more busy solver would, and no more. Its own feasible routes still count.
 
-A solver has only finished once it and every process that it started have exited, whatever its exit code, and until then what any of them prints counts as that solver's. So a wrapper may start its solvers with `&` and return. It also means that a helper that never exits keeps the race going until the deadline.
+A solver has only finished once it and every process that it started have exited, whatever its exit code, and until then what any of them prints counts as that solver's. So a wrapper may start its solvers with `&` and return, though a shell gives those no standard input, so it has to save the instance for them. It also means that a helper that never exits keeps the race going until the deadline.
 
 At the deadline the program that you named gets SIGTERM, and then every process that it had started does. A second later, any that are left are killed. Its standard error is passed through. Solvers run with your rights, and aren't sandboxed.
 
@@ -91,7 +91,7 @@ The race:
 - Every candidate on a line that's read from a solver is checked, and nothing else can win. One that fails the check never replaces the best so far, and a tie goes to the earlier one.
 - If a feasible candidate was read, there's a winner. It's one of those candidates, and none of them costs less, even one with `NaN` or an infinity in an ignored field.
 - The winner is credited to the solver that printed it, at the time when it was read.
-- Before the answer is written, every solver has been told to stop, and has been reported to have exited or failed to start.
+- Before the answer is written, every solver has been reported to have exited or failed to start, and the library has been asked to stop it. The SIGTERM and the grace that come first are only tested.
 
 The answer:
 - It's JSON with the winner's cost, routes, solver and time. It's written at most once, and if the race has a winner, the command tries to write an answer.
@@ -106,11 +106,11 @@ With `--keep`:
 ### Where the proofs stop
 - **A solver's output.** The proofs are about the lines that were read. That all of a solver's output is read, and is split into the right lines with only overlong ones dropped, is only tested. So is that a flood takes no more than its even share of the time.
 - **NaN and the infinities.** A line that isn't a candidate as strict JSON is first rewritten, with those words in quotes. That this leaves its routes alone is only tested.
-- **Exits.** The reports come from Stet's `children` library. That a process is really gone by then is only tested. A process that a solver leaves behind and that can't be killed, as under sudo, may outlive the answer. So may a solver's other processes if something kills `stet-exec`, the helper that watches them.
+- **Exits.** The reports come from Stet's `children` library. That a solver and all that it started are really gone by then, and that none of them is killed before the deadline, is only tested. A process that a solver leaves behind and that can't be killed, as under sudo, may outlive the answer. So may a solver's other processes if something kills `stet-exec`, the helper that watches them.
 - **The instance.** The proofs are about the instance as it was parsed from the named file.
 - **Ending.** It isn't proved that the race ends, or that the command doesn't panic or quit before it writes the answer. Indexes and arithmetic that the compiler can't show to be safe are checked at run time.
 
 ## What's only tested
-Parsing the instance, the names of the JSON fields, that an indented answer is written again byte for byte as it first was, which reason a rejection gives and its other numbers, the limit on a line's length, the removal of the temporary copy, the deadline, the second of grace, signals, the particular exit codes and the summary. The tests use fake solvers on a simulated clock, and real processes that crash, hang, flood their output, leave others behind or don't read their input. Signals are sent in both, and to the real program while nobody reads its output. The verifier is also compared with a model that tries every departure, and one test runs the examples on this page.
+Parsing the instance, the names of the JSON fields, that an indented answer is written again byte for byte as it first was, which reason a rejection gives and its other numbers, the wording of messages, the refusal of a repeated option, the limit on a line's length, the removal of the temporary copy, the deadline, the second of grace, signals, which processes get SIGTERM and in what order, the particular exit codes and the summary. The tests use fake solvers on a simulated clock, and real processes that crash, hang, flood their output, leave others behind or don't read their input. Signals are sent in both, and to the real program while nobody reads its output. The verifier is also compared with a model that tries every departure, and one test runs the examples on this page.
 
 The largest instance in the tests has 3,000 customers. In one run by hand, 10,000 customers (480 MB) and four trivial solvers took 3 seconds and 1.4 GB, besides the temporary copy.

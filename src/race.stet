@@ -183,7 +183,8 @@ fn Race.start(edit self, program: cli.Setting, input: Path) {
     input_permit: exec.any_input(),
   }
 
-  // The answer has to wait for every exit, so this never gives up on a killed process.
+  // The answer has to wait for every exit, so this never gives up on a killed process. This grace
+  // is for a solver that's stopped for using the terminal, since `finish` times the deadline's.
   stop = exec.StopOptions { grace, after_kill: forever }
   index = @solvers.size
   @solvers.push(Solver { name: program.text(), output: SolverOutput.new(@board.instance) })
