@@ -142,7 +142,10 @@ fn main() -> u8 {
   // always leads to one.
   claim race.run.calls.size <= 1 and io.write_stdout.calls.size <= 1
   claim after race.run returned outcome { outcome.winner is none or io.write_stdout called }
-  claim after race.run returned _ { keep.read never called or io.write_stdout called }
+  claim after cli.read<Options> returned options {
+    after race.run returned _ { options.keep is none or io.write_stdout called }
+  }
+
   claim after race.run returned _ { (result == 0) == (io.write_stdout returned _) }
 
   options = cli.read<Options>("portfolio", reject_repeats: true) catch e { return cli.report(e) }
