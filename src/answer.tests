@@ -1,4 +1,4 @@
-import ./samples { answer_92, town, town_json }
+import ./samples { answer_92, costs_92, town, town_json }
 
 fn refusal(source: Str) -> Text {
   _ = parse(source, town()) catch e { return "{e}" }
@@ -28,7 +28,7 @@ test "anything but one whole answer is refused" {
     "\n",
     "null",
     town_json,
-    `{"routes": [[2, 3], [1]]}`,
+    costs_92,
     answer_92[..answer_92.size - 2],
     answer_92 + answer_92,
     answer_92.replace(`"solver":"./anneal",`, ""),

@@ -7,11 +7,9 @@ import system { Stdout }
 import tasks
 import unix
 import server/scenarios { CommandResult, read_file, run_command, start_command, write_file }
-import ./samples { answer_92, answer_97, town_json }
-
-const costs_97 = `{"routes": [[1, 2], [3]]}`
-const costs_92 = `{"routes": [[2, 3], [1]]}`
-const overloaded = `{"routes": [[1, 2, 3]]}`
+import ./samples {
+  answer_92, answer_97, costs_92, costs_97, overloaded, town_json, trips_92, trips_97,
+}
 
 with scenarios
 
@@ -33,6 +31,11 @@ fn verdict(result: CommandResult) -> Text {
   "{written.at("solver").text()} {written.at("cost").int()} at {seconds}s"
 }
 
+// Checks all of the answer that comes after its solver and its time.
+fn expect_plan(result: CommandResult, cost: Int, trips: Str) {
+  expect result.stdout.cut_text(`"cost":`).1 == "{cost},\"trucks\":{trips}}\n"
+}
+
 test "the answer has the routes, the solver and the time" {
   sim.set_max_delay(0ms)  // This test compares the time exactly.
   with_tool(() => {
@@ -40,12 +43,7 @@ test "the answer has the routes, the solver and the time" {
     result = run_command("town.json only --deadline 1m")
     expect result.exit_code == 0
     expect result.stdout
-      == `{"solver":"only","found_after_ms":2000,"cost":97,"trucks":[`
-        + `{"load":10,"leaves":0,"returns":46,"stops":[`
-        + `{"customer":1,"arrival":10,"leaves":10},{"customer":2,"arrival":25,"leaves":25}]},`
-        + `{"load":3,"leaves":0,"returns":61,"stops":[`
-        + `{"customer":3,"arrival":30,"leaves":30}]}]}`
-        + "\n"
+      == `{"solver":"only","found_after_ms":2000,"cost":97,"trucks":` + trips_97 + "}\n"
   })
 }
 
@@ -170,17 +168,11 @@ test "NaN and the infinities are allowed in a candidate's ignored fields" {
     result = run_on(lines)
     expect result.stderr == "only: {lines.size} verified, 0 rejected, finished\n"
     expect result.exit_code == 0
-    expect result.stdout.cut_text(`"cost":`).1
-      == `92,"trucks":[`
-        + `{"load":9,"leaves":5,"returns":76,"stops":[`
-        + `{"customer":2,"arrival":25,"leaves":25},{"customer":3,"arrival":45,"leaves":45}]},`
-        + `{"load":4,"leaves":0,"returns":21,"stops":[`
-        + `{"customer":1,"arrival":10,"leaves":10}]}]}`
-        + "\n"
+    expect_plan(result, 92, trips_92)
   })
 }
 
-test "a candidate with such a word is still verified" {
+test "a candidate with an infinity in an ignored field is still verified" {
   with_tool(() => {
     result = run_on([`{"routes":[[1,2,3]],"cost":-Infinity}`])
     expect result.exit_code == 1 and result.stdout == ""
@@ -188,7 +180,7 @@ test "a candidate with such a word is still verified" {
   })
 }
 
-test "such a word in the routes, another spelling and a line that's cut short are rejected" {
+test "NaN or an infinity is rejected in the routes, if misspelled, or on a line that's cut short" {
   with_tool(() => {
     lines: List<Str> = each(
       [`{"routes":[[2,3],[1,NaN]]}`, `{"routes":[[2,3],[1],Infinity]}`, `{"routes":NaN}`],
@@ -200,7 +192,7 @@ test "such a word in the routes, another spelling and a line that's cut short ar
   })
 }
 
-test "the instance may not have such a word" {
+test "the instance may not have an infinity" {
   with_tool(() => {
     write_file("endless.json", town_json.replace(`"capacity": 6`, `"capacity": Infinity`))
     result = run_on([costs_92], instance: "endless.json")
@@ -225,10 +217,7 @@ test "the answer says when each truck leaves and returns" {
   with_tool(() => {
     result = run_on([costs_97, costs_92])
     expect result.exit_code == 0 and result.stderr == "only: 2 verified, 0 rejected, finished\n"
-    expect result.stdout.contains(`"cost":92,"trucks":[{"load":9,"leaves":5,"returns":76,`)
-    expect result.stdout.contains(
-      `{"load":4,"leaves":0,"returns":21,"stops":[{"customer":1,"arrival":10,"leaves":10}]}`
-    )
+    expect_plan(result, 92, trips_92)
   })
 }
 
@@ -241,11 +230,10 @@ test "unloading can rule out the cheapest routes, and isn't part of the cost" {
     )
     expect result.exit_code == 0
     expect result.stderr.contains("customer 3 is reached at 46, and closes at 45")
-    expect result.stdout.cut_text(`"cost":`).1
-      == `97,"trucks":[{"load":10,"leaves":0,"returns":47,"stops":[`
-        + `{"customer":1,"arrival":10,"leaves":10},{"customer":2,"arrival":25,"leaves":26}]},`
-        + `{"load":3,"leaves":0,"returns":61,"stops":[{"customer":3,"arrival":30,"leaves":30}]}]}`
-        + "\n"
+    trips = `[{"load":10,"leaves":0,"returns":47,"stops":[`
+      + `{"customer":1,"arrival":10,"leaves":10},{"customer":2,"arrival":25,"leaves":26}]},`
+      + `{"load":3,"leaves":0,"returns":61,"stops":[{"customer":3,"arrival":30,"leaves":30}]}]`
+    expect_plan(result, 97, trips)
   })
 }
 
@@ -263,13 +251,12 @@ test "the answer has a late departure, a truck that stays home and times beyond 
       [`{"routes": [[1, 2], [], [3]]}`],
     )
     expect result.exit_code == 0 and result.stderr == "only: 1 verified, 0 rejected, finished\n"
-    expect result.stdout.cut_text(`"cost":`).1
-      == `97,"trucks":[{"load":10,"leaves":6,"returns":66,"stops":[`
-        + `{"customer":1,"arrival":16,"leaves":18},{"customer":2,"arrival":25,"leaves":45}]},`
-        + `{"load":0,"leaves":null,"returns":null,"stops":[]},`
-        + `{"load":3,"leaves":15,"returns":4294967371,"stops":[`
-        + `{"customer":3,"arrival":45,"leaves":4294967340}]}]}`
-        + "\n"
+    trips = `[{"load":10,"leaves":6,"returns":66,"stops":[`
+      + `{"customer":1,"arrival":16,"leaves":18},{"customer":2,"arrival":25,"leaves":45}]},`
+      + `{"load":0,"leaves":null,"returns":null,"stops":[]},`
+      + `{"load":3,"leaves":15,"returns":4294967371,"stops":[`
+      + `{"customer":3,"arrival":45,"leaves":4294967340}]}]`
+    expect_plan(result, 97, trips)
   })
 }
 
@@ -327,25 +314,27 @@ table Printed | line: Str   | cost: Int? {
   nonsense    | "searching" | none
 }
 
-// The solver, from 0, that prints a line. The lines come ten seconds apart.
-type Turn { solver: SolverIndex, printed: Printed }
+// A line, and the solver, from 0, that prints it. A timeline's reports come ten seconds apart.
+type Report { solver: SolverIndex, printed: Printed }
 type SolverIndex = Int where 0 <= it < 3
-type Turns = List<Turn> where it.size <= 8
+type Timeline = List<Report> where it.size <= 8
 
-test "the winner is the first to print the lowest feasible cost by the deadline" (turns: Turns) {
+test "the winner is the first to print the lowest feasible cost by the deadline" (
+  timeline: Timeline,
+) {
   var expected: Text? = none, lowest = Int.max_value()
-  for index, turn in turns {
-    if index * 10 < 55 and turn.printed.cost is some(cost) and cost < lowest {
+  for index, report in timeline {
+    if index * 10 < 55 and report.printed.cost is some(cost) and cost < lowest {
       lowest = cost
-      expected = "s{turn.solver} {cost} at {index * 10}s"
+      expected = "s{report.solver} {cost} at {index * 10}s"
     }
   }
 
   with_tool(() => {
     for solver in 0..3 {
       var steps = List<ScriptStep>()
-      for turn in turns {
-        if turn.solver == solver { steps.push(prints(turn.printed.line)) }
+      for report in timeline {
+        if report.solver == solver { steps.push(prints(report.printed.line)) }
         steps.push(:sleep(10s))
       }
 
@@ -544,7 +533,7 @@ test "a cheaper candidate beats an earlier answer" {
   with_tool(() => {
     result = run_again(answer_97, [costs_92, costs_97])
     expect result.exit_code == 0 and verdict(result) == "make 92 at 0s"
-    expect result.stdout.cut_text(`"cost":`).1 == answer_92.cut_text(`"cost":`).1
+    expect_plan(result, 92, trips_92)
     expect result.stderr == "make: 2 verified, 0 rejected, finished\nfirst.json: beaten\n"
   })
 }
@@ -668,8 +657,9 @@ test "the instance or a solver's line isn't taken for a newer version's answer" 
   })
 }
 
-type Race = List<Printed> where it.size <= 3
-type Evening = List<Race> where it.size <= 4
+// What the one solver prints in each of an evening's races.
+type Transcript = List<Printed> where it.size <= 3
+type Evening = List<Transcript> where it.size <= 4
 
 test "over an evening of races, an answer only gives way to a cheaper one" (evening: Evening) {
   with_tool(() => {

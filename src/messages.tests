@@ -4,7 +4,7 @@ import json { Tree }
 import ./answer
 import ./fleet
 import ./leaderboard { Leaderboard, Origin }
-import ./samples { answer_92, town, town_json }
+import ./samples { answer_92, costs_92, town, town_json }
 import ./solver_output { SolverOutput }
 
 type Document = instance | candidate | earlier_answer
@@ -13,7 +13,7 @@ fn Document.sample(self) -> Tree {
   source: Text = match self {
     // Twelve trucks, so that some numbers have two digits.
     :instance => town_json.replace(`{"capacity": 6}`, List.filled(11, `{"capacity": 6}`).join(","))
-    :candidate => `{"routes": [[2, 3], [1]]}`
+    :candidate => costs_92
     :earlier_answer => answer_92
   }
 

@@ -1,4 +1,5 @@
-// An instance that's small enough to check by hand, for all the tests to share.
+// An instance that's small enough to check by hand, with candidates and answers for it, for all the
+// tests to share.
 import ./fleet { Instance }
 
 // The matrix isn't symmetric, and the trucks differ, so that mixing up either is noticed.
@@ -18,15 +19,22 @@ pub fn town() -> Instance {
   fleet.parse(town_json) catch e { panic("the sample is invalid: {e}") }
 }
 
-// An answer for the town, as the command writes it. No routes are cheaper.
-pub const answer_92 = `{"solver":"./anneal","found_after_ms":8340,"cost":92,"trucks":[`
-  + `{"load":9,"leaves":5,"returns":76,"stops":[`
-  + `{"customer":2,"arrival":25,"leaves":25},{"customer":3,"arrival":45,"leaves":45}]},`
-  + `{"load":4,"leaves":0,"returns":21,"stops":[{"customer":1,"arrival":10,"leaves":10}]}]}`
-  + "\n"
+// Lines that a solver might print for the town. No routes are cheaper than 92.
+pub const costs_92 = `{"routes": [[2, 3], [1]]}`
+pub const costs_97 = `{"routes": [[1, 2], [3]]}`
+pub const overloaded = `{"routes": [[1, 2, 3]]}`
 
-pub const answer_97 = `{"solver":"./insert","found_after_ms":21,"cost":97,"trucks":[`
-  + `{"load":10,"leaves":0,"returns":46,"stops":[`
+// The trips for those routes, as the command writes them.
+pub const trips_92 = `[{"load":9,"leaves":5,"returns":76,"stops":[`
+  + `{"customer":2,"arrival":25,"leaves":25},{"customer":3,"arrival":45,"leaves":45}]},`
+  + `{"load":4,"leaves":0,"returns":21,"stops":[{"customer":1,"arrival":10,"leaves":10}]}]`
+
+pub const trips_97 = `[{"load":10,"leaves":0,"returns":46,"stops":[`
   + `{"customer":1,"arrival":10,"leaves":10},{"customer":2,"arrival":25,"leaves":25}]},`
-  + `{"load":3,"leaves":0,"returns":61,"stops":[{"customer":3,"arrival":30,"leaves":30}]}]}`
-  + "\n"
+  + `{"load":3,"leaves":0,"returns":61,"stops":[{"customer":3,"arrival":30,"leaves":30}]}]`
+
+pub const answer_92 =
+  `{"solver":"./anneal","found_after_ms":8340,"cost":92,"trucks":` + trips_92 + "}\n"
+
+pub const answer_97 =
+  `{"solver":"./insert","found_after_ms":21,"cost":97,"trucks":` + trips_97 + "}\n"

@@ -1,5 +1,5 @@
 import ./fleet { Customer, Truck }
-import ./samples { town }
+import ./samples { costs_92, costs_97, overloaded, town }
 
 // Returns the tally and the best cost, after a solver has printed these chunks and exited.
 fn read_all(chunks: [[u8]], instance: Instance = town()) -> (Tally, Int?) {
@@ -10,9 +10,6 @@ fn read_all(chunks: [[u8]], instance: Instance = town()) -> (Tally, Int?) {
   (output.tally, board.best?.plan.cost)
 }
 
-const costs_97 = `{"routes": [[1, 2], [3]]}`
-const costs_92 = `{"routes": [[2, 3], [1]]}`
-
 test "output may be split anywhere, and needs no last newline" {
   printed = "{costs_97}\r\n\n  \n{costs_92}".bytes
   for at in 0..=printed.size {
@@ -20,14 +17,14 @@ test "output may be split anywhere, and needs no last newline" {
   }
 }
 
-table Line   | printed: Str              | cost: Int? | is_blank: Bool {
-  dear       | costs_97                  | 97         | false
-  cheap      | costs_92                  | 92         | false
-  infeasible | `{"routes": [[1, 2, 3]]}` | none       | false
-  unfinished | `{"routes": [[2, 3], [1`  | none       | false
-  doubled    | "{costs_92}{costs_92}"    | none       | false
-  empty      | ""                        | none       | true
-  spaces     | " \t"                     | none       | true
+table Line   | printed: Str             | cost: Int? | is_blank: Bool {
+  dear       | costs_97                 | 97         | false
+  cheap      | costs_92                 | 92         | false
+  infeasible | overloaded               | none       | false
+  unfinished | `{"routes": [[2, 3], [1` | none       | false
+  doubled    | "{costs_92}{costs_92}"   | none       | false
+  empty      | ""                       | none       | true
+  spaces     | " \t"                    | none       | true
 }
 
 type ChunkSize = Int where 1 <= it <= 100
@@ -116,7 +113,7 @@ test "a bad line is rejected, and the next one is still read" {
     `{"routes": [[1, 2], [3`.bytes,
     `{"routes": [[1, 2], [3.5]]}`.bytes,
     `{"routes": [[1, 2], [99999999999999999999]]}`.bytes,
-    `{"routes": [[1, 2, 3]]}`.bytes,
+    overloaded.bytes,
     `{"routes": null}`.bytes,
     (`{"notes": ` + "[".repeat(500_000)).bytes,
   )
