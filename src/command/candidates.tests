@@ -50,3 +50,18 @@ test "a candidate's null is reported as just that" {
     expect_rejection(run_on([line]), reason)
   })
 }
+
+test "blank lines aren't rejected, but count toward the line number of one that is" {
+  with_tool(() => {
+    result = run_on(["", "  ", `{"routes": [[1, 2], [3, 2]]}`, `{"routes": [[1, 2]]}`])
+    expect_rejection(result, "customer 2 is visited twice")
+    expect result.stderr.contains("only: 0 verified, 2 rejected, finished\nonly: line 3 was")
+  })
+}
+
+test "a route too many is rejected, even if it's empty" {
+  with_tool(() => {
+    result = run_on([`{"routes": [[2, 3], [1], []]}`])
+    expect_rejection(result, "it needs 3 trucks, and the fleet has 2")
+  })
+}

@@ -129,3 +129,34 @@ test "an earlier answer that can't be written again is reported" {
     expect process.stderr().starts_with("portfolio: the answer was lost: ")
   })
 }
+
+test "an earlier answer keeps its times after a window has been widened" {
+  with_tool(() => {
+    instance = town_json.replace(`"earliest": 25`, `"earliest": 0`)
+    expect run_again(answer_92, [costs_92], instance) == CommandResult {
+      stdout: answer_92,
+      stderr: "make: 1 verified, 0 rejected, finished\nfirst.json: kept\n",
+    }
+  })
+}
+
+test "an earlier answer outlasts a solver that has to be killed" {
+  with_tool(() => {
+    write_file("first.json", answer_92)
+    add_solver("make", [prints(costs_97), :sleep(30s)], ignores_signals: true)
+    expect run_command("town.json make -d 2s --keep first.json") == CommandResult {
+      stdout: answer_92,
+      stderr: "make: 1 verified, 0 rejected, had to be killed\nfirst.json: kept\n",
+    }
+  })
+}
+
+test "a candidate that's printed during the grace can beat an earlier answer" {
+  with_tool(() => {
+    write_file("first.json", answer_97)
+    add_solver("make", [:sleep(2300ms), prints(costs_92)], ignores_signals: true)
+    result = run_command("town.json make -d 2s --keep first.json")
+    expect result.exit_code == 0 and verdict(result) == "make 92 at 2s"
+    expect result.stderr == "make: 1 verified, 0 rejected, stopped\nfirst.json: beaten\n"
+  })
+}

@@ -87,3 +87,12 @@ test "solvers that fail don't spoil the race" {
     ]
   })
 }
+
+test "a solver's last line counts with no newline, even if the solver then fails" {
+  with_tool(() => {
+    add_solver("make", [prints(costs_97), :stdout(costs_92)], code: 2)
+    result = run_command("town.json make -d 5s")
+    expect result.exit_code == 0 and verdict(result) == "make 92 at 0s"
+    expect result.stderr == "make: 2 verified, 0 rejected, failed with exit code 2\n"
+  })
+}
