@@ -5,4 +5,4 @@ limits src/main.stet
   may read $1, $--keep, /proc  // That's where the solvers' processes are found.
   may edit $TMPDIR, /tmp  // The solvers read a temporary copy of the instance.
   may run anything  // The solvers are a list on the command line, which a limit can't name.
-  only src/race, src/sigterm may use programs
+  only src/processes, src/sigterm may use programs

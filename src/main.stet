@@ -10,6 +10,7 @@ import ./answer
 import ./fleet { Instance }
 import ./keep { Earlier }
 import ./leaderboard { Winner }
+import ./processes
 import ./race { Outcome }
 import ./solver_output
 import ./summary
@@ -26,7 +27,7 @@ claim before race.run(instance, source, programs, deadline) {
 // Nothing is written until the race is over and every solver has exited.
 claim before io.write_stdout(_) {
   any race.run(_, _, programs, _) returned _ {
-    every index in 0..programs.size { race.has_exited(index) }
+    every index in 0..programs.size { processes.has_exited(index) }
   }
 }
 

@@ -1,7 +1,7 @@
 // Runs the solvers side by side, from one loop that owns them and the leaderboard.
 import children { Children }
 import cli
-import exec { Exec }
+import exec
 import io
 import json
 import tasks
@@ -9,12 +9,9 @@ import unix { Process }
 import ./backlog { Backlog }
 import ./fleet { Instance }
 import ./leaderboard { Leaderboard, Origin, Winner }
-import ./sigterm
+import ./processes { Ending, Processes, has_exited, only_ended_by_exits }
 import ./solver_output { SolverOutput, Tally }
 import ./turns { Turns }
-
-// How long a solver has to print its last candidate and exit, between SIGTERM and SIGKILL.
-const grace = 1s
 
 // This is more than a solver's pipe holds.
 const max_backlog_bytes = 2 << 20
@@ -22,32 +19,18 @@ const max_backlog_bytes = 2 << 20
 // The instance's parser skips this, but a solver's may not.
 const byte_order_mark = "\u{feff}"
 
-// What it took to stop a solver. Its `ending` can't say, since that's only of its first process.
-pub type Force = sigterm | sigkill
-
-pub data SolverReport { name: Text, tally: Tally, ending: exec.RunResult, force: Force? }
+pub data SolverReport { name: Text, tally: Tally, ending: Ending }
 
 pub data Outcome { winner: Winner?, solvers: List<SolverReport> }
 
-type Solver {
-  name: Text,
-  backlog: Backlog = Backlog.new(),
-  output: SolverOutput,
-  ending: exec.RunResult? = none,
-  force: Force? = none,
-}
+type Solver { name: Text, backlog: Backlog = Backlog.new(), output: SolverOutput }
 
 type Race {
   started: MonotonicTime,
   board: Leaderboard,
   solvers: List<Solver> = [],
   turns: Turns,
-  processes: Children<Int>,  // Each one's key is its index in `solvers`.
-}
-
-// The solver with this index has been reported to have exited, or to have failed to start.
-pub spec fn has_exited(index: Int) -> Bool {
-  any Children<Int>.next returned event { event is some(:exited(key, _)) and key == index }
+  processes: Processes,  // It knows each solver by its index in `solvers`.
 }
 
 // It's the turn of the solver that this names, and the time was read after waiting for its output.
@@ -71,12 +54,11 @@ spec fn is_all_read() -> Bool {
   after Backlog.next_piece returned some(_) { SolverOutput.read called }
 }
 
-// These are the same solvers, and any that has a new ending has been reported to have exited.
-spec fn only_ended_by_exits(earlier: [Solver], solvers: [Solver]) -> Bool {
-  solvers.size == earlier.size and every index, solver in solvers {
-    solver.name == earlier[index].name
-      and (solver.ending == earlier[index].ending or has_exited(index))
-  }
+// These are the same solvers, and any that has ended since has been reported to have exited.
+spec fn has_same_solvers(previous: Race, current: Race) -> Bool {
+  only_ended_by_exits(previous.processes, current.processes)
+    and current.solvers.size == previous.solvers.size
+    and every index, solver in current.solvers { solver.name == previous.solvers[index].name }
 }
 
 // Of these solvers, only the one with this index has changed.
@@ -101,7 +83,7 @@ pub fn run(
   claim fails or Children<Int>.add.calls.size == programs.size
   claim before exec.start(command, _) {
     programs.get(exec.start.calls.size) is some(program)
-      and identical(command, command_for(program))
+      and identical(command, processes.command_for(program))
   }
 
   claim before Children<Int>.add(_, index, started, _, _) {
@@ -145,7 +127,8 @@ pub fn run(
   tasks.limit_waits(deadline - race.elapsed(), () => race.follow(may_leave_early: true))
   tasks.uncanceled(forever, () => race.finish())
 
-  Outcome { winner: race.board.best, solvers: race.solvers.map(solver => solver.report()) }
+  reports = List.filled_by(race.solvers.size, index => race.report(index))
+  Outcome { winner: race.board.best, solvers: reports }
 }
 
 // The solvers read a copy of the instance, so they see the same bytes as the verifier even if its
@@ -158,10 +141,15 @@ fn Race.begin(take instance: Instance, source: [u8], programs: [cli.Setting]) ->
       started: Clock.monotonic(),
       board: Leaderboard.new(instance),
       turns: Turns.new(programs.size),
-      processes: Children<Int>.new(max_queued_bytes: 0),  // Nothing is sent to them.
+      processes: Processes.new(),
     }
 
-    for program in programs { race.start(program, input) }
+    for program in programs {
+      output = SolverOutput.new(race.board.instance)
+      race.solvers.push(Solver { name: program.text(), output })
+      race.processes.start(program, input)
+    }
+
     race
   })
 }
@@ -172,57 +160,20 @@ fn Race.elapsed(self) -> Duration {
   Clock.monotonic() - @started
 }
 
-fn command_for(program: cli.Setting) -> exec.Command { "{program.setting()}" }
-
-fn Race.start(edit self, program: cli.Setting, input: Path) {
-  options = exec.Start {
-    input: :file(input, :read),
-    output: :pipe,
-    error: :inherit,
-    group: :tree(forever),  // A solver only counts as exited once all that it started has too.
-    input_permit: exec.any_input(),
-  }
-
-  // The answer has to wait for every exit, so this never gives up on a killed process. This grace
-  // is for a solver that's stopped for using the terminal, since `finish` times the deadline's.
-  stop = exec.StopOptions { grace, after_kill: forever }
-  index = @solvers.size
-  @solvers.push(Solver { name: program.text(), output: SolverOutput.new(@board.instance) })
-  if not @processes.add(index, exec.start(command_for(program), options), stop: stop) {
-    panic("each solver has an index of its own")
-  }
-}
-
 // Stops the solvers that are still running, and reads all that they print until they've exited.
 fn Race.finish(edit self) {
-  sigterm.send(@mark_running(:sigterm))
-  tasks.limit_waits(grace, () => @follow(may_leave_early: true))
-  for child in @mark_running(:sigkill) { _ = Exec.signal(child, :kill, group: true) }
-
-  // This gives up on a pipe that something else holds open. `stop_all` would drop what's in it.
-  for index in 0..@solvers.size { @processes.stop(index) }
+  @processes.terminate()
+  tasks.limit_waits(processes.grace, () => @follow(may_leave_early: true))
+  @processes.kill()
   @follow(may_leave_early: false)
-}
-
-// Returns the solvers that have any process left, and notes that they needed this force.
-fn Race.mark_running(edit self, force: Force) -> List<exec.ChildId> {
-  var running = List<exec.ChildId>()
-  for index in 0..@solvers.size {
-    if @processes.child(index) is some(child) and not Exec.has_ended(child) {
-      @solvers[index].force = force
-      running.push(child)
-    }
-  }
-
-  running
 }
 
 // Checks what the solvers print, by turns, until they've all exited, or if it may leave early,
 // until the task is canceled or out of time.
 fn Race.follow(edit self, may_leave_early: Bool) {
   // A solver only gets an ending from its exit, and nothing is left in its backlog at the end.
-  claim only_ended_by_exits(old @solvers, @solvers)
-  claim may_leave_early or every solver in @solvers { solver.is_over() }
+  claim has_same_solvers(old self, self)
+  claim may_leave_early or every index in 0..@solvers.size { @is_over(index) }
   claim solver_output.has_kept_up(old @board, @board)
 
   // A backlog is only read in its own solver's turn.
@@ -232,9 +183,9 @@ fn Race.follow(edit self, may_leave_early: Bool) {
       and is_current(origin, (old @solvers).map(solver => solver.name))
   }
 
-  while not @solvers.all(solver => solver.is_over()) {
+  while any index in 0..@solvers.size { not @is_over(index) } {
     invariant solver_output.has_kept_up(old @board, @board)
-    invariant only_ended_by_exits(old @solvers, @solvers)
+    invariant has_same_solvers(old self, self)
 
     if not tasks.yield_now() and may_leave_early { return }
     began = processor_time()
@@ -260,7 +211,7 @@ fn processor_time() -> Duration { 1us * (Process.read_clock(:thread) / 1000) }
 
 // Takes in what the solvers have done. If they've done nothing, it waits up to this long.
 fn Race.collect(edit self, patience: Duration) {
-  claim only_ended_by_exits(old @solvers, @solvers) and identical(@board, old @board)
+  claim has_same_solvers(old self, self) and identical(@board, old @board)
 
   // All that a solver prints goes into its backlog as it came, and its exit ends its last line.
   claim is_all_in_backlogs()
@@ -276,14 +227,11 @@ fn Race.collect(edit self, patience: Duration) {
   // A pipe can't be paused once its solver has exited, and a stray process may still flood it.
   if @solvers.any(solver => solver.backlog.size() > max_backlog_bytes) { return }
 
-  tasks.limit_waits(patience, () => @processes.wait())
-  while @processes.next() is some(event) {
+  @processes.wait(patience)
+  while @processes.next_event() is some(event) {
     match event {
       :output(index, chunk) => @add_to_backlog(index, chunk, is_last: false)
-      :exited(index, ending) => {
-        @add_to_backlog(index, [], is_last: true)
-        @solvers[index].ending = ending
-      }
+      :exited(index, _) => @add_to_backlog(index, [], is_last: true)
       :error(_, _) | :writable(_) => {}
     }
   }
@@ -302,7 +250,7 @@ fn Race.add_to_backlog(edit self, index: Int, chunk: [u8], is_last: Bool) {
 fn Race.take_turn(edit self, index: Int) {
   // One solver's backlog never gets into another's lines.
   claim only_changed(index, old @solvers, @solvers)
-  claim only_ended_by_exits(old @solvers, @solvers)
+  claim has_same_solvers(old self, self)
   claim solver_output.has_kept_up(old @board, @board)
 
   // All that comes out of a backlog is read as it came.
@@ -337,7 +285,7 @@ fn Race.take_turn(edit self, index: Int) {
 
 // Spends a turn that was reserved for this solver waiting for it to print.
 fn Race.hold_turn(edit self, index: Int) {
-  if @solvers[index].is_over() { return @turns.retire(index) }
+  if @is_over(index) { return @turns.retire(index) }
 
   began = @elapsed()
   @collect(patience: turns.long)
@@ -348,15 +296,17 @@ fn Race.hold_turn(edit self, index: Int) {
 fn Race.note_backlog(edit self, index: Int) {
   has_backlog = not @solvers[index].backlog.is_empty()
   @turns.set_waiting(index, has_backlog)
-  @processes.pause(index, :output, on: has_backlog)
+  @processes.pause_output(index, on: has_backlog)
 }
 
-// It has exited, and all that it printed has been checked.
-fn Solver.is_over(self) -> Bool { @ending is not none and @backlog.is_empty() }
+// The solver has exited, and all that it printed has been checked.
+fn Race.is_over(self, index: Int) -> Bool {
+  @processes.ending(index) is not none and @solvers[index].backlog.is_empty()
+}
 
-fn Solver.report(self) -> SolverReport {
-  proved require @ending is not none
+fn Race.report(self, index: Int) -> SolverReport {
+  proved require @processes.ending(index) is not none
 
-  ending = @ending else panic("every solver is proved to have exited")
-  SolverReport { name: @name, tally: @output.tally, ending, force: @force }
+  ending = @processes.ending(index) else panic("every solver is proved to have exited")
+  SolverReport { name: @solvers[index].name, tally: @solvers[index].output.tally, ending }
 }
