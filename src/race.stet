@@ -11,7 +11,7 @@ import ./fleet { Instance }
 import ./leaderboard { Leaderboard, Origin, Winner }
 import ./processes { Ending, Processes, has_exited, only_ended_by_exits }
 import ./solver_output { SolverOutput, Tally }
-import ./turns { Turns }
+import ./turns { Solvers, Turns }
 
 // This is more than a solver's pipe holds.
 const max_backlog_bytes = 2 << 20
@@ -29,7 +29,6 @@ type Race {
   started: MonotonicTime,
   board: Leaderboard,
   solvers: List<Solver> = [],
-  turns: Turns,
   processes: Processes,  // It knows each solver by its index in `solvers`.
 }
 
@@ -123,9 +122,9 @@ pub fn run(
     Clock.monotonic.calls.first() is some(first) and first.result == timed.started
   }
 
-  var race = Race.begin(instance, source, programs)
-  tasks.limit_waits(deadline - race.elapsed(), () => race.follow(may_leave_early: true))
-  tasks.uncanceled(forever, () => race.finish())
+  var race = Race.begin(instance, source, programs), turns = Turns.new(programs.size)
+  tasks.limit_waits(deadline - race.elapsed(), () => race.follow(edit turns, may_leave_early: true))
+  tasks.uncanceled(forever, () => race.finish(edit turns))
 
   reports = List.filled_by(race.solvers.size, index => race.report(index))
   Outcome { winner: race.board.best, solvers: reports }
@@ -140,7 +139,6 @@ fn Race.begin(take instance: Instance, source: [u8], programs: [cli.Setting]) ->
     var race = Race {
       started: Clock.monotonic(),
       board: Leaderboard.new(instance),
-      turns: Turns.new(programs.size),
       processes: Processes.new(),
     }
 
@@ -154,30 +152,24 @@ fn Race.begin(take instance: Instance, source: [u8], programs: [cli.Setting]) ->
   })
 }
 
-fn Race.elapsed(self) -> Duration {
-  claim last Clock.monotonic returned now and result == now - @started
-
-  Clock.monotonic() - @started
-}
-
 // Stops the solvers that are still running, and reads all that they print until they've exited.
-fn Race.finish(edit self) {
+fn Race.finish(edit self, edit turns: Turns) {
   @processes.terminate()
-  tasks.limit_waits(processes.grace, () => @follow(may_leave_early: true))
+  tasks.limit_waits(processes.grace, () => @follow(edit turns, may_leave_early: true))
   @processes.kill()
-  @follow(may_leave_early: false)
+  @follow(edit turns, may_leave_early: false)
 }
 
 // Checks what the solvers print, by turns, until they've all exited, or if it may leave early,
 // until the task is canceled or out of time.
-fn Race.follow(edit self, may_leave_early: Bool) {
+fn Race.follow(edit self, edit turns: Turns, may_leave_early: Bool) {
   // A solver only gets an ending from its exit, and nothing is left in its backlog at the end.
   claim has_same_solvers(old self, self)
   claim may_leave_early or every index in 0..@solvers.size { @is_over(index) }
   claim solver_output.has_kept_up(old @board, @board)
 
   // A backlog is only read in its own solver's turn.
-  claim before Race.take_turn(_, index) { last Turns.next returned some(index) }
+  claim before Race.check(_, index, _) { last Turns.next returned some(index) }
   claim before Leaderboard.offer(_, routes, origin) {
     solver_output.was_just_read(routes)
       and is_current(origin, (old @solvers).map(solver => solver.name))
@@ -188,53 +180,96 @@ fn Race.follow(edit self, may_leave_early: Bool) {
     invariant has_same_solvers(old self, self)
 
     if not tasks.yield_now() and may_leave_early { return }
-    began = processor_time()
-    @collect(patience: if @turns.next() is none { forever } else { 0s })
-    index = @turns.next() else continue
-    if @solvers[index].backlog.is_empty() {
-      @hold_turn(index)
-      continue
-    }
-
-    @take_turn(index)
-    time = processor_time() - began
-    @turns.charge(index, time)
-    if time > turns.long {
-      @collect(patience: 0s)  // This shows who was kept waiting.
-      @turns.make_up_for(index)
-    }
+    turns.give_one(edit self)
   }
 }
 
-// Unlike the clock, this doesn't count a wait, or a pause by Ctrl-Z.
-fn processor_time() -> Duration { 1us * (Process.read_clock(:thread) / 1000) }
+Race is Solvers {
+  fn collect(edit self, patience: Duration) -> List<Int> {
+    claim has_same_solvers(old self, self) and identical(@board, old @board)
 
-// Takes in what the solvers have done. If they've done nothing, it waits up to this long.
-fn Race.collect(edit self, patience: Duration) {
-  claim has_same_solvers(old self, self) and identical(@board, old @board)
-
-  // All that a solver prints goes into its backlog as it came, and its exit ends its last line.
-  claim is_all_in_backlogs()
-  claim before Children<Int>.next { is_all_in_backlogs() }
-  claim before Race.add_to_backlog(_, index, chunk, is_last) {
-    last Children<Int>.next returned some(event) and match event {
-      :output(from, printed) => from == index and chunk == printed and not is_last
-      :exited(from, _) => from == index and chunk.is_empty() and is_last
-      :error(_, _) | :writable(_) => false
+    // All that a solver prints goes into its backlog as it came, and its exit ends its last line.
+    claim is_all_in_backlogs()
+    claim before Children<Int>.next { is_all_in_backlogs() }
+    claim before Race.add_to_backlog(_, index, chunk, is_last) {
+      last Children<Int>.next returned some(event) and match event {
+        :output(from, printed) => from == index and chunk == printed and not is_last
+        :exited(from, _) => from == index and chunk.is_empty() and is_last
+        :error(_, _) | :writable(_) => false
+      }
     }
+
+    // A pipe can't be paused once its solver has exited, and a stray process may still flood it.
+    if @solvers.any(solver => solver.backlog.size() > max_backlog_bytes) { return [] }
+
+    @processes.wait(patience)
+    var heard_from = List<Int>()
+    while @processes.next_event() is some(event) {
+      match event {
+        :output(index, chunk) => {
+          @add_to_backlog(index, chunk, is_last: false)
+          heard_from.push(index)
+        }
+        :exited(index, _) => {
+          @add_to_backlog(index, [], is_last: true)
+          heard_from.push(index)
+        }
+        :error(_, _) | :writable(_) => {}
+      }
+    }
+
+    heard_from
   }
 
-  // A pipe can't be paused once its solver has exited, and a stray process may still flood it.
-  if @solvers.any(solver => solver.backlog.size() > max_backlog_bytes) { return }
+  fn check(edit self, index: Int, length: Duration) {
+    // One solver's backlog never gets into another's lines.
+    claim only_changed(index, old @solvers, @solvers)
+    claim has_same_solvers(old self, self)
+    claim solver_output.has_kept_up(old @board, @board)
 
-  @processes.wait(patience)
-  while @processes.next_event() is some(event) {
-    match event {
-      :output(index, chunk) => @add_to_backlog(index, chunk, is_last: false)
-      :exited(index, _) => @add_to_backlog(index, [], is_last: true)
-      :error(_, _) | :writable(_) => {}
+    // All that comes out of a backlog is read as it came.
+    claim is_all_read()
+    claim before Backlog.next_piece { is_all_read() }
+    claim before SolverOutput.read(_, bytes, is_last, _, _) {
+      last Backlog.next_piece returned some(piece)
+        and bytes == piece.bytes
+        and is_last == piece.is_last
     }
+
+    claim before Leaderboard.offer(_, routes, origin) {
+      solver_output.was_just_read(routes)
+        and (old @solvers).get(index) is some(solver)
+        and origin.solver == solver.name
+        and last Race.elapsed returned origin.elapsed
+    }
+
+    var now = @elapsed()
+    ends = now + length
+    while now < ends and @solvers[index].backlog.next_piece() is some(piece) {
+      invariant solver_output.has_kept_up(old @board, @board)
+
+      edit solver = @solvers[index]
+      origin = Origin { solver: solver.name, elapsed: now }
+      solver.output.read(piece.bytes, piece.is_last, origin, edit @board)
+      now = @elapsed()
+    }
+
+    @pause_if_behind(index)
   }
+
+  fn has_backlog(self, index: Int) -> Bool { not @solvers[index].backlog.is_empty() }
+
+  fn is_over(self, index: Int) -> Bool {
+    @processes.ending(index) is not none and not @has_backlog(index)
+  }
+
+  fn elapsed(self) -> Duration {
+    claim last Clock.monotonic returned now and result == now - @started
+
+    Clock.monotonic() - @started
+  }
+
+  fn processor_time(self) -> Duration { 1us * (Process.read_clock(:thread) / 1000) }
 }
 
 fn Race.add_to_backlog(edit self, index: Int, chunk: [u8], is_last: Bool) {
@@ -244,64 +279,12 @@ fn Race.add_to_backlog(edit self, index: Int, chunk: [u8], is_last: Bool) {
   claim before Backlog.add(_, added, ends) { added == chunk and ends == is_last }
 
   @solvers[index].backlog.add(chunk, is_last)
-  @note_backlog(index)
+  @pause_if_behind(index)
 }
 
-fn Race.take_turn(edit self, index: Int) {
-  // One solver's backlog never gets into another's lines.
-  claim only_changed(index, old @solvers, @solvers)
-  claim has_same_solvers(old self, self)
-  claim solver_output.has_kept_up(old @board, @board)
-
-  // All that comes out of a backlog is read as it came.
-  claim is_all_read()
-  claim before Backlog.next_piece { is_all_read() }
-  claim before SolverOutput.read(_, bytes, is_last, _, _) {
-    last Backlog.next_piece returned some(piece)
-      and bytes == piece.bytes
-      and is_last == piece.is_last
-  }
-
-  claim before Leaderboard.offer(_, routes, origin) {
-    solver_output.was_just_read(routes)
-      and (old @solvers).get(index) is some(solver)
-      and origin.solver == solver.name
-      and last Race.elapsed returned origin.elapsed
-  }
-
-  var elapsed = @elapsed()
-  ends = elapsed + turns.length
-  while elapsed < ends and @solvers[index].backlog.next_piece() is some(piece) {
-    invariant solver_output.has_kept_up(old @board, @board)
-
-    edit solver = @solvers[index]
-    origin = Origin { solver: solver.name, elapsed }
-    solver.output.read(piece.bytes, piece.is_last, origin, edit @board)
-    elapsed = @elapsed()
-  }
-
-  @note_backlog(index)
-}
-
-// Spends a turn that was reserved for this solver waiting for it to print.
-fn Race.hold_turn(edit self, index: Int) {
-  if @is_over(index) { return @turns.retire(index) }
-
-  began = @elapsed()
-  @collect(patience: turns.long)
-  @turns.charge(index, min(@elapsed() - began, turns.long))  // Any more was a pause, as by Ctrl-Z.
-}
-
-// A solver with a backlog waits for a turn, and no more of its output is taken in meanwhile.
-fn Race.note_backlog(edit self, index: Int) {
-  has_backlog = not @solvers[index].backlog.is_empty()
-  @turns.set_waiting(index, has_backlog)
-  @processes.pause_output(index, on: has_backlog)
-}
-
-// The solver has exited, and all that it printed has been checked.
-fn Race.is_over(self, index: Int) -> Bool {
-  @processes.ending(index) is not none and @solvers[index].backlog.is_empty()
+// While a solver has a backlog, no more of its output is taken in.
+fn Race.pause_if_behind(edit self, index: Int) {
+  @processes.pause_output(index, on: @has_backlog(index))
 }
 
 fn Race.report(self, index: Int) -> SolverReport {
