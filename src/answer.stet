@@ -3,6 +3,7 @@ import json { Json }
 import ./fault { Fault }
 import ./fleet { Instance }
 import ./leaderboard { Origin, Winner }
+import ./rules
 import ./verifier { Trip, Violation }
 
 // `trucks` is in the order of the instance's trucks.
@@ -59,11 +60,13 @@ pub fn text(winner: Winner) -> Text {
 // Reads back what `text` wrote. It may be another day's, or have been edited, so it's verified
 // again. An unknown field is refused, since it couldn't be written again.
 pub fn parse(source: [u8], instance: Instance) -> Winner {
-  claim if succeeds { holds(source, result) and result.plan.fits(instance) }
+  claim if succeeds { holds(source, result) and rules.fits(instance, result.plan) }
 
   // An answer that fits is never refused, and is read as it was written.
   claim every written: Winner {
-    if holds(source, written) and written.plan.fits(instance) and written.origin.elapsed >= 0s {
+    if holds(source, written)
+        and rules.fits(instance, written.plan)
+        and written.origin.elapsed >= 0s {
       succeeds
         and result.plan == written.plan
         and result.origin.solver == written.origin.solver

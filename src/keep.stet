@@ -4,12 +4,13 @@ import io
 import ./answer
 import ./fleet { Instance }
 import ./leaderboard { Winner }
+import ./rules
 
 pub data Earlier { file_name: Text, winner: Winner }
 
 pub fn read(file: cli.File, instance: Instance) -> Earlier {
   claim if succeeds {
-    result.file_name == file.text() and result.winner.plan.fits(instance)
+    result.file_name == file.text() and rules.fits(instance, result.winner.plan)
   }
 
   claim if succeeds {

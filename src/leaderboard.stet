@@ -14,7 +14,7 @@ pub data Offer { routes: List<Route>, origin: Origin }
 // The winner is this candidate, which is feasible, and it's credited to the right solver and time.
 pub spec fn Winner.came_from(self, instance: Instance, offer: Offer) -> Bool {
   rules.is_feasible(instance, offer.routes)
-    and @plan.describes(instance, offer.routes)
+    and rules.describes(instance, @plan, offer.routes)
     and @origin == offer.origin
 }
 
@@ -41,7 +41,7 @@ pub type Leaderboard {
   claim if @best is some(kept) {
     any offer in @offered { kept.came_from(@instance, offer) }
   }
-  claim if @best is some(kept) { kept.plan.can_be_driven(@instance) }
+  claim if @best is some(kept) { rules.can_be_driven(@instance, kept.plan) }
 
   // No feasible candidate has ever been passed over for a dearer one, or for none.
   claim every offer in @offered { is_no_worse(@best, @instance, offer.routes) }
@@ -56,7 +56,9 @@ pub fn Leaderboard.offer(edit self, routes: [Route], origin: Origin) {
 
   // The answer only changes to this candidate, with its origin, and only if that's cheaper.
   claim @best == old @best
-    or (@best is some(kept) and kept.origin == origin and kept.plan.describes(@instance, routes))
+    or (@best is some(kept)
+      and kept.origin == origin
+      and rules.describes(@instance, kept.plan, routes))
   claim if old @best is some(earlier) and earlier.plan.cost <= rules.cost(@instance, routes) {
     @best == old @best
   }

@@ -12,6 +12,7 @@ import ./keep { Earlier }
 import ./leaderboard { Winner }
 import ./processes
 import ./race { Outcome }
+import ./rules
 import ./solver_output
 import ./summary
 
@@ -53,8 +54,8 @@ claim before io.write_stdout(output) {
 spec fn is_best_answer(output: [u8], winner: Winner, instance: Instance) -> Bool {
   answer.announces(output, winner)
     and answer.holds(output, winner)
-    and winner.plan.fits(instance)
-    and winner.plan.can_be_driven(instance)
+    and rules.fits(instance, winner.plan)
+    and rules.can_be_driven(instance, winner.plan)
     and solver_output.none_read_is_better(winner, instance)
 }
 

@@ -10,6 +10,7 @@ import ./backlog { Backlog }
 import ./fleet { Instance }
 import ./leaderboard { Leaderboard, Origin, Winner }
 import ./processes { Ending, Processes, has_exited, only_ended_by_exits }
+import ./rules
 import ./solver_output { SolverOutput, Tally }
 import ./turns { Solvers, Turns }
 
@@ -109,7 +110,7 @@ pub fn run(
   // The winner is the cheapest of the feasible candidates that were read.
   claim fails or solver_output.none_read_is_better(result.winner, instance)
   claim if succeeds and result.winner is some(winner) {
-    winner.plan.can_be_driven(instance) and winner.was_offered(instance)
+    rules.can_be_driven(instance, winner.plan) and winner.was_offered(instance)
   }
 
   // A candidate is credited to the solver that it came from, at a time that counts from the start.

@@ -1,6 +1,8 @@
-// What it means for routes to be feasible, and what they cost, in the spec's words. This is only
-// for claims. It calls none of the verifier's code, so that one slip can't change both.
+// What it means for routes to be feasible, what they cost, and what makes a plan right, in the
+// spec's words. This is only for claims. It uses the verifier's types and calls none of its code,
+// so that one slip can't change both.
 import ./fleet { Instance, Truck }
+import ./verifier { Plan, Stop, Trip }
 
 pub spec fn is_feasible(instance: Instance, routes: [List<Int>]) -> Bool {
   routes.size <= instance.trucks.size
@@ -133,6 +135,84 @@ pub spec fn leg(instance: Instance, route: [Int], stop: Int) -> Int {
   row = instance.travel.get(route.get(stop - 1) else 0) else return 0
   row.get(route.get(stop) else 0) else 0
 }
+
+// A plan describes these routes if it has their cost, and each one's load and times.
+pub spec fn describes(instance: Instance, plan: Plan, routes: [List<Int>]) -> Bool {
+  plan.cost == cost(instance, routes)
+    and plan.trips.size == routes.size <= instance.trucks.size
+    and every index, trip in plan.trips {
+      trip_describes(instance, instance.trucks[index], trip, routes[index])
+    }
+}
+
+pub spec fn trip_describes(instance: Instance, truck: Truck, trip: Trip, route: [Int]) -> Bool {
+  trip.load == load(instance, route)
+    and if route.size == 0 {
+      stays_home(trip)
+    } else {
+      trip.leaves is some(departure)
+        and is_chosen(instance, truck, route, departure)
+        and is_schedule(trip.stops, instance, route, departure)
+        and trip.returns is some(back)
+        and back == return_time(instance, route, departure)
+    }
+}
+
+spec fn stays_home(trip: Trip) -> Bool {
+  trip.stops.size == 0 and trip.leaves is none and trip.returns is none
+}
+
+pub spec fn is_schedule(stops: [Stop], instance: Instance, route: [Int], departure: Int) -> Bool {
+  stops.size == route.size and every at, stop in stops {
+    stop.customer == route[at]
+      and stop.arrival == arrival(instance, route, departure, at)
+      and stop.leaves == time_after(instance, route, departure, at + 1)
+  }
+}
+
+// What the drivers rely on, judged from the plan alone: no truck is sent out overloaded, and a
+// driver who keeps to the written times can make each journey, finishes each unloading, never finds
+// a customer closed and stays within their hours.
+pub spec fn can_be_driven(instance: Instance, plan: Plan) -> Bool {
+  plan.trips.size <= instance.trucks.size and every index, trip in plan.trips {
+    trip_can_be_driven(instance, instance.trucks[index], trip)
+  }
+}
+
+pub spec fn trip_can_be_driven(instance: Instance, truck: Truck, trip: Trip) -> Bool {
+  last_stop = trip.stops.last() else return stays_home(trip)
+  leaves = trip.leaves else return false
+  back = trip.returns else return false
+  journey_home = instance.travel.get(last_stop.customer)?.get(0) else return false
+  trip.stops.sum(stop => demand(instance, stop.customer)) <= truck.capacity
+    and (every at in 0..trip.stops.size { can_make_stop(instance, leaves, trip.stops, at) })
+    and back - last_stop.leaves >= journey_home
+    and (truck.shift_start else 0) <= leaves
+    and (if truck.shift_end is some(end) { back <= end })
+    and (if truck.max_duration is some(limit) { back - leaves <= limit })
+}
+
+pub spec fn can_make_stop(instance: Instance, departure: Int, stops: [Stop], at: Int) -> Bool {
+  stop = stops.get(at) else return false
+  previous = stops.get(at - 1)
+  customer = instance.customers.get(stop.customer - 1) else return false
+  journey = instance.travel.get(previous?.customer else 0)?.get(stop.customer) else return false
+  stop.arrival - (previous?.leaves else departure) >= journey
+    and customer.earliest <= stop.arrival <= customer.latest
+    and stop.leaves - stop.arrival >= (customer.unloading else 0)
+}
+
+// A plan fits an instance if the routes in its stops are feasible, it has their true cost and
+// loads, and it can be driven.
+pub spec fn fits(instance: Instance, plan: Plan) -> Bool {
+  routes = plan.trips.map(trip => route_of(trip))
+  is_feasible(instance, routes)
+    and plan.cost == cost(instance, routes)
+    and (every index, trip in plan.trips { trip.load == load(instance, routes[index]) })
+    and can_be_driven(instance, plan)
+}
+
+pub spec fn route_of(trip: Trip) -> List<Int> { trip.stops.map(stop => stop.customer) }
 
 // A spec function needs a value for every input. The zeros for a customer who doesn't exist never
 // matter, since such a route isn't feasible.

@@ -1,6 +1,6 @@
 // Checks a candidate against the instance. Nothing that a solver says is trusted but the order of
 // its visits, so the times, the loads and the cost are all worked out here.
-part proofs/departures
+part proofs/departures, proofs/plans
 
 import json { Json }
 import ./fleet { Instance, Time, Truck, depot }
@@ -57,85 +57,10 @@ Violation is Shown {
   }
 }
 
-// A plan describes these routes if it has their cost, and each one's load and times.
-pub spec fn Plan.describes(self, instance: Instance, routes: [Route]) -> Bool {
-  @cost == rules.cost(instance, routes)
-    and @trips.size == routes.size <= instance.trucks.size
-    and every index, trip in @trips {
-      trip.describes(instance, instance.trucks[index], routes[index])
-    }
-}
-
-spec fn Trip.describes(self, instance: Instance, truck: Truck, route: [Int]) -> Bool {
-  @load == rules.load(instance, route)
-    and if route.size == 0 {
-      @stays_home()
-    } else {
-      @leaves is some(departure)
-        and rules.is_chosen(instance, truck, route, departure)
-        and is_schedule(@stops, instance, route, departure)
-        and @returns is some(back)
-        and back == rules.return_time(instance, route, departure)
-    }
-}
-
-spec fn Trip.stays_home(self) -> Bool { @stops.size == 0 and @leaves is none and @returns is none }
-
-spec fn is_schedule(stops: [Stop], instance: Instance, route: [Int], departure: Int) -> Bool {
-  stops.size == route.size and every at, stop in stops {
-    stop.customer == route[at]
-      and stop.arrival == rules.arrival(instance, route, departure, at)
-      and stop.leaves == rules.time_after(instance, route, departure, at + 1)
-  }
-}
-
-// What the drivers rely on, judged from the plan alone: no truck is sent out overloaded, and a
-// driver who keeps to the written times can make each journey, finishes each unloading, never finds
-// a customer closed and stays within their hours.
-pub spec fn Plan.can_be_driven(self, instance: Instance) -> Bool {
-  @trips.size <= instance.trucks.size
-    and every index, trip in @trips { trip.can_be_driven(instance, instance.trucks[index]) }
-}
-
-spec fn Trip.can_be_driven(self, instance: Instance, truck: Truck) -> Bool {
-  last_stop = @stops.last() else return @stays_home()
-  leaves = @leaves else return false
-  back = @returns else return false
-  journey_home = instance.travel.get(last_stop.customer)?.get(0) else return false
-  @stops.sum(stop => rules.demand(instance, stop.customer)) <= truck.capacity
-    and (every at in 0..@stops.size { can_make_stop(instance, leaves, @stops, at) })
-    and back - last_stop.leaves >= journey_home
-    and (truck.shift_start else 0) <= leaves
-    and (if truck.shift_end is some(end) { back <= end })
-    and (if truck.max_duration is some(limit) { back - leaves <= limit })
-}
-
-spec fn can_make_stop(instance: Instance, departure: Int, stops: [Stop], at: Int) -> Bool {
-  stop = stops.get(at) else return false
-  previous = stops.get(at - 1)
-  customer = instance.customers.get(stop.customer - 1) else return false
-  journey = instance.travel.get(previous?.customer else 0)?.get(stop.customer) else return false
-  stop.arrival - (previous?.leaves else departure) >= journey
-    and customer.earliest <= stop.arrival <= customer.latest
-    and stop.leaves - stop.arrival >= (customer.unloading else 0)
-}
-
-// A plan fits an instance if the routes in its stops are feasible, it has their true cost and
-// loads, and it can be driven.
-pub spec fn Plan.fits(self, instance: Instance) -> Bool {
-  routes = @trips.map(trip => trip.route())
-  rules.is_feasible(instance, routes)
-    and @cost == rules.cost(instance, routes)
-    and (every index, trip in @trips { trip.load == rules.load(instance, routes[index]) })
-    and @can_be_driven(instance)
-}
-
-spec fn Trip.route(self) -> List<Int> { @stops.map(stop => stop.customer) }
-
 pub fn verify(instance: Instance, routes: [Route]) -> Plan {
   claim succeeds == rules.is_feasible(instance, routes)
-  claim if succeeds { result.describes(instance, routes) }
-  claim if succeeds { result.can_be_driven(instance) }
+  claim if succeeds { rules.describes(instance, result, routes) }
+  claim if succeeds { rules.can_be_driven(instance, result) }
 
   if routes.size > instance.trucks.size {
     fail Violation.too_many_routes(routes.size, instance.trucks.size)
@@ -154,7 +79,7 @@ pub fn verify(instance: Instance, routes: [Route]) -> Plan {
 // Checks a plan that was written earlier, perhaps for another instance, and returns it unchanged.
 // Its times have to work, but needn't be the ones that `verify` would choose.
 pub fn verify_written(instance: Instance, cost: Int, take trips: List<Trip>) -> Plan {
-  claim succeeds == Plan { cost, trips }.fits(instance)
+  claim succeeds == rules.fits(instance, Plan { cost, trips })
   claim if succeeds { result == Plan { cost, trips } }
 
   actual = verify(instance, trips.map(trip => trip.stops.map(stop => stop.customer)))
@@ -172,9 +97,9 @@ pub fn verify_written(instance: Instance, cost: Int, take trips: List<Trip>) -> 
 
 // The written times can be any Ints, so each is compared before anything is subtracted from it.
 fn Trip.has_workable_times(self, instance: Instance, truck: Truck) -> Bool {
-  proved require rules.has_only_customers(instance, @route())
-  proved require rules.load(instance, @route()) <= truck.capacity
-  claim result == @can_be_driven(instance, truck)
+  proved require rules.has_only_customers(instance, rules.route_of(self))
+  proved require rules.load(instance, rules.route_of(self)) <= truck.capacity
+  claim result == rules.trip_can_be_driven(instance, truck, self)
 
   if @stops.is_empty() { return @leaves is none and @returns is none }
   leaves = @leaves else return false
@@ -185,7 +110,7 @@ fn Trip.has_workable_times(self, instance: Instance, truck: Truck) -> Bool {
   for at, stop in @stops {
     invariant place == (@stops.get(at - 1)?.customer else depot)
       and now == (@stops.get(at - 1)?.leaves else leaves)
-    invariant every done in 0..at { can_make_stop(instance, leaves, @stops, done) }
+    invariant every done in 0..at { rules.can_make_stop(instance, leaves, @stops, done) }
 
     customer = instance.customer(stop.customer)
     arrival = Int(stop.arrival)
@@ -201,52 +126,6 @@ fn Trip.has_workable_times(self, instance: Instance, truck: Truck) -> Bool {
     and back - now >= instance.travel[place][depot]
     and (truck.shift_end is not some(end) or back <= end)
     and (truck.max_duration is not some(limit) or back - leaves <= limit)
-}
-
-// So whatever `verify` makes is accepted by `verify_written`, for the same instance.
-pub proof fn verified_plan_fits(instance: Instance, routes: [Route], plan: Plan) {
-  require rules.is_feasible(instance, routes)
-  require plan.describes(instance, routes) and plan.can_be_driven(instance)
-  claim plan.fits(instance)
-}
-
-// No route is rejected for its times if any timetable would do, even one that waits on purpose.
-pub proof fn drivable_is_on_time(instance: Instance, truck: Truck, route: [Int], trip: Trip) {
-  require trip.can_be_driven(instance, truck)
-  require trip.stops.size == route.size
-    and every at, stop in trip.stops { stop.customer == route[at] }
-  claim rules.is_on_time(instance, truck, route)
-
-  if trip.leaves is some(departure) {
-    prove every at in 0..route.size {
-      rules.earliest(instance, route[at])
-        <= rules.arrival(instance, route, departure, at)
-        <= rules.latest(instance, route[at])
-    } by {
-      no_timetable_is_sooner(instance, route, departure, trip.stops, at)
-    }
-
-    no_timetable_is_sooner(instance, route, departure, trip.stops, route.size - 1)
-  }
-}
-
-// A truck with no limits on its hours gets the verdict and the arrivals of one that leaves at 0.
-pub proof fn no_hours_is_leaving_at_0(
-  instance: Instance,
-  truck: Truck,
-  route: [Int],
-  departure: Int,
-) {
-  require truck.shift_start is none and truck.shift_end is none and truck.max_duration is none
-  require route.size > 0
-  claim rules.is_on_time(instance, truck, route) == rules.meets_windows(instance, route, 0)
-  claim if rules.is_chosen(instance, truck, route, departure) {
-    every stop in 0..route.size {
-      rules.arrival(instance, route, departure, stop) == rules.arrival(instance, route, 0, stop)
-    }
-  }
-
-  earliest_decides(instance, truck, route)
 }
 
 // Fails unless the routes visit every customer once, and nothing else.
@@ -281,8 +160,8 @@ fn plan_trip(instance: Instance, truck: Truck, truck_number: Int, route: [Int]) 
   proved require rules.has_only_customers(instance, route)
   claim succeeds
     == (rules.load(instance, route) <= truck.capacity and rules.is_on_time(instance, truck, route))
-  claim if succeeds { result.describes(instance, truck, route) }
-  claim if succeeds { result.can_be_driven(instance, truck) }
+  claim if succeeds { rules.trip_describes(instance, truck, result, route) }
+  claim if succeeds { rules.trip_can_be_driven(instance, truck, result) }
   claim if fails Violation.out_too_long(_, length, _) {
     rules.is_shortest_day(instance, truck, route, length)
   }
@@ -346,7 +225,7 @@ fn shortest_day(instance: Instance, route: [Int], soonest_return: Int) -> Int {
 fn schedule(instance: Instance, route: [Int], departure: Int) -> List<Stop> {
   proved require rules.has_only_customers(instance, route)
   claim succeeds == rules.meets_windows(instance, route, departure)
-  claim if succeeds { is_schedule(result, instance, route, departure) }
+  claim if succeeds { rules.is_schedule(result, instance, route, departure) }
 
   var stops = List<Stop>(), place = depot, now = departure
   for at, number in route {

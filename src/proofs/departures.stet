@@ -133,7 +133,7 @@ proof fn no_timetable_is_sooner(
 ) {
   require 0 <= up_to < route.size == stops.size
   require every at, stop in stops {
-    stop.customer == route[at] and can_make_stop(instance, departure, stops, at)
+    stop.customer == route[at] and rules.can_make_stop(instance, departure, stops, at)
   }
 
   claim rules.arrival(instance, route, departure, up_to) <= stops[up_to].arrival
