@@ -4,7 +4,7 @@ import ./fault { Fault }
 import ./fleet { Instance }
 import ./leaderboard { Origin, Winner }
 import ./rules
-import ./verifier { Trip, Violation }
+import ./verifier { Misfit, Trip }
 
 // `trucks` is in the order of the instance's trucks.
 data Answer { solver: Text, found_after_ms: Int, cost: Int, trucks: List<Trip> }
@@ -12,14 +12,14 @@ data Answer { solver: Text, found_after_ms: Int, cost: Int, trucks: List<Trip> }
 Answer is Json { is_saved = true }
 
 // Why some bytes aren't an answer for this instance.
-pub type Refusal = malformed(Fault) | impossible_time(ms: Int) | misfit(Violation)
+pub type Refusal = malformed(Fault) | impossible_time(ms: Int) | misfit(Misfit)
 
 Refusal is Shown {
   fn text(self) -> LogLine {
     match self {
       :malformed(e) => "doesn't hold an answer: {e}"
       :impossible_time(ms) => "doesn't hold an answer: nothing is found after {ms} ms"
-      :misfit(violation) => "doesn't hold an answer for this instance: {violation}"
+      :misfit(reason) => "doesn't hold an answer for this instance: {reason}"
     }
   }
 }

@@ -1,6 +1,6 @@
 // Checks a candidate against the instance. Nothing that a solver says is trusted but the order of
 // its visits, so the times, the loads and the cost are all worked out here.
-part proofs/departures, proofs/plans
+part written_plans, proofs/departures, proofs/plans
 
 import json { Json }
 import ./fleet { Instance, Time, Truck, depot }
@@ -21,8 +21,7 @@ Trip is Json { writes_null = true }
 // A verified candidate. Only `verify` and `verify_written` can make one.
 pub type Plan { pub readonly cost: Int, pub readonly trips: List<Trip> }
 
-// Why a candidate was rejected. The last three are only for a written plan. Trucks are numbered
-// from 1, as customers are.
+// Why a candidate was rejected. Trucks are numbered from 1, as customers are.
 pub type Violation =
   | too_many_routes(routes: Int, trucks: Int)
   | unknown_customer(Int)
@@ -32,9 +31,6 @@ pub type Violation =
   | late(customer: Int, arrival: Int, latest: Int)
   | back_late(truck: Int, returns: Int, shift_end: Int)
   | out_too_long(truck: Int, shortest: Int, max_duration: Int)
-  | wrong_cost(written: Int, cost: Int)
-  | wrong_load(truck: Int, written: Int, load: Int)
-  | wrong_times(truck: Int)
 
 Violation is Shown {
   fn text(self) -> LogLine {
@@ -50,9 +46,6 @@ Violation is Shown {
         "truck {truck} is back at {returns}, and its shift ends at {shift_end}"
       :out_too_long(truck, shortest, max_duration) =>
         "truck {truck} is out for at least {shortest}, and may be out for {max_duration}"
-      :wrong_cost(written, cost) => "its routes cost {cost}, and it says {written}"
-      :wrong_load(truck, written, load) => "truck {truck} carries {load}, and it says {written}"
-      :wrong_times(truck) => "truck {truck} can't keep to its times"
     }
   }
 }
@@ -74,58 +67,6 @@ pub fn verify(instance: Instance, routes: [Route]) -> Plan {
   }
 
   Plan { cost, trips }
-}
-
-// Checks a plan that was written earlier, perhaps for another instance, and returns it unchanged.
-// Its times have to work, but needn't be the ones that `verify` would choose.
-pub fn verify_written(instance: Instance, cost: Int, take trips: List<Trip>) -> Plan {
-  claim succeeds == rules.fits(instance, Plan { cost, trips })
-  claim if succeeds { result == Plan { cost, trips } }
-
-  actual = verify(instance, trips.map(trip => trip.stops.map(stop => stop.customer)))
-  if cost != actual.cost { fail Violation.wrong_cost(cost, actual.cost) }
-  for index, trip in trips {
-    load = actual.trips[index].load
-    if trip.load != load { fail Violation.wrong_load(index + 1, trip.load, load) }
-    if not trip.has_workable_times(instance, instance.trucks[index]) {
-      fail Violation.wrong_times(index + 1)
-    }
-  }
-
-  Plan { cost, trips }
-}
-
-// The written times can be any Ints, so each is compared before anything is subtracted from it.
-fn Trip.has_workable_times(self, instance: Instance, truck: Truck) -> Bool {
-  proved require rules.has_only_customers(instance, rules.route_of(self))
-  proved require rules.load(instance, rules.route_of(self)) <= truck.capacity
-  claim result == rules.trip_can_be_driven(instance, truck, self)
-
-  if @stops.is_empty() { return @leaves is none and @returns is none }
-  leaves = @leaves else return false
-  back = @returns else return false
-  if leaves < truck.earliest_departure() { return false }
-
-  var place = depot, now = leaves
-  for at, stop in @stops {
-    invariant place == (@stops.get(at - 1)?.customer else depot)
-      and now == (@stops.get(at - 1)?.leaves else leaves)
-    invariant every done in 0..at { rules.can_make_stop(instance, leaves, @stops, done) }
-
-    customer = instance.customer(stop.customer)
-    arrival = Int(stop.arrival)
-    is_workable = now <= arrival - instance.travel[place][stop.customer]
-      and customer.earliest <= arrival <= customer.latest
-      and arrival + customer.unloading_time() <= stop.leaves
-    if not is_workable { return false }
-    place = stop.customer
-    now = stop.leaves
-  }
-
-  now <= back
-    and back - now >= instance.travel[place][depot]
-    and (truck.shift_end is not some(end) or back <= end)
-    and (truck.max_duration is not some(limit) or back - leaves <= limit)
 }
 
 // Fails unless the routes visit every customer once, and nothing else.
