@@ -1,4 +1,5 @@
 // The answer of an earlier race, which this one has to beat. It takes no part in the race itself.
+// Throughout the program, `earlier` means this answer, and it's "kept" if it's written again.
 import cli
 import io
 import ./answer
@@ -27,5 +28,6 @@ pub fn Earlier.is_beaten_by(self, best: Winner?) -> Bool {
 
 // Returns the answer to write, where `best` is the winner of this race.
 pub fn choose(earlier: Earlier?, best: Winner?) -> Winner? {
-  if earlier is some(kept) and not kept.is_beaten_by(best) { kept.winner } else { best }
+  earlier_answer = earlier else return best
+  if earlier_answer.is_beaten_by(best) { best } else { earlier_answer.winner }
 }

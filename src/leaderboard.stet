@@ -1,4 +1,4 @@
-// Keeps the best verified candidate so far.
+// Holds the best verified candidate so far.
 import ./fleet { Instance }
 import ./rules
 import ./verifier { Plan, Route }
@@ -37,34 +37,35 @@ pub type Leaderboard {
   pub readonly best: Winner? = none,
   pub readonly offered: ProofOnly<List<Offer>> = proof_only([]),
 }
-  // The kept answer is one of the feasible candidates.
-  claim if @best is some(kept) {
-    any offer in @offered { kept.came_from(@instance, offer) }
+  // The best so far is one of the feasible candidates.
+  claim if @best is some(leader) {
+    any offer in @offered { leader.came_from(@instance, offer) }
   }
-  claim if @best is some(kept) { rules.can_be_driven(@instance, kept.plan) }
+  claim if @best is some(leader) { rules.can_be_driven(@instance, leader.plan) }
 
   // No feasible candidate has ever been passed over for a dearer one, or for none.
   claim every offer in @offered { is_no_worse(@best, @instance, offer.routes) }
 
 pub fn Leaderboard.new(take instance: Instance) -> Leaderboard { Leaderboard { instance } }
 
-// Verifies a candidate, and keeps it if it's the cheapest so far. A tie goes to the earlier one.
+// Verifies a candidate, which takes the lead if it's the cheapest so far. In a tie, the first
+// stays.
 pub fn Leaderboard.offer(edit self, routes: [Route], origin: Origin) {
   claim @offered == old @offered + [Offer { routes, origin }] and @instance == old @instance
   claim succeeds == rules.is_feasible(@instance, routes)
   claim if fails { @best == old @best }
 
-  // The answer only changes to this candidate, with its origin, and only if that's cheaper.
+  // The best only changes to this candidate, with its origin, and only if that's cheaper.
   claim @best == old @best
-    or (@best is some(kept)
-      and kept.origin == origin
-      and rules.describes(@instance, kept.plan, routes))
-  claim if old @best is some(earlier) and earlier.plan.cost <= rules.cost(@instance, routes) {
+    or (@best is some(leader)
+      and leader.origin == origin
+      and rules.describes(@instance, leader.plan, routes))
+  claim if old @best is some(previous) and previous.plan.cost <= rules.cost(@instance, routes) {
     @best == old @best
   }
 
   @offered = proof_only(@offered + [Offer { routes, origin }])
   plan = verifier.verify(@instance, routes)
-  if @best is some(kept) and kept.plan.cost <= plan.cost { return }
+  if @best is some(leader) and leader.plan.cost <= plan.cost { return }
   @best = Winner { plan, origin }
 }

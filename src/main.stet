@@ -120,7 +120,7 @@ fn write_results(outcome: Outcome, earlier: Earlier?) -> u8 {
 
   exit_code = write_answer(keep.choose(earlier, outcome.winner))
   for solver in outcome.solvers { summary.log(solver) }
-  if earlier is some(kept) { summary.log_earlier(kept, outcome.winner) }
+  if earlier is some(earlier_answer) { summary.log_earlier(earlier_answer, outcome.winner) }
   exit_code
 }
 

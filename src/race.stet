@@ -62,9 +62,9 @@ spec fn has_same_solvers(previous: Race, current: Race) -> Bool {
 }
 
 // Of these solvers, only the one with this index has changed.
-spec fn only_changed(index: Int, earlier: [Solver], solvers: [Solver]) -> Bool {
-  solvers.size == earlier.size
-    and every other, solver in solvers { other == index or identical(solver, earlier[other]) }
+spec fn only_changed(index: Int, previous: [Solver], solvers: [Solver]) -> Bool {
+  solvers.size == previous.size
+    and every other, solver in solvers { other == index or identical(solver, previous[other]) }
 }
 
 // Races the programs until they've all finished, the deadline has passed or the task is canceled.
@@ -167,7 +167,7 @@ fn Race.follow(edit self, edit turns: Turns, may_leave_early: Bool) {
   // A solver only gets an ending from its exit, and nothing is left in its backlog at the end.
   claim has_same_solvers(old self, self)
   claim may_leave_early or every index in 0..@solvers.size { @is_over(index) }
-  claim solver_output.has_kept_up(old @board, @board)
+  claim solver_output.is_up_to_date(old @board, @board)
 
   // A backlog is only read in its own solver's turn.
   claim before Race.check(_, index, _) { last Turns.next returned some(index) }
@@ -177,7 +177,7 @@ fn Race.follow(edit self, edit turns: Turns, may_leave_early: Bool) {
   }
 
   while any index in 0..@solvers.size { not @is_over(index) } {
-    invariant solver_output.has_kept_up(old @board, @board)
+    invariant solver_output.is_up_to_date(old @board, @board)
     invariant has_same_solvers(old self, self)
 
     if not tasks.yield_now() and may_leave_early { return }
@@ -226,7 +226,7 @@ Race is Solvers {
     // One solver's backlog never gets into another's lines.
     claim only_changed(index, old @solvers, @solvers)
     claim has_same_solvers(old self, self)
-    claim solver_output.has_kept_up(old @board, @board)
+    claim solver_output.is_up_to_date(old @board, @board)
 
     // All that comes out of a backlog is read as it came.
     claim is_all_read()
@@ -247,7 +247,7 @@ Race is Solvers {
     var now = @elapsed()
     ends = now + length
     while now < ends and @solvers[index].backlog.next_piece() is some(piece) {
-      invariant solver_output.has_kept_up(old @board, @board)
+      invariant solver_output.is_up_to_date(old @board, @board)
 
       edit solver = @solvers[index]
       origin = Origin { solver: solver.name, elapsed: now }

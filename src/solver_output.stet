@@ -56,14 +56,14 @@ spec fn includes_all_read(offers: [Offer]) -> Bool {
   }
 }
 
-// The board has kept what it had, has been offered every candidate that has been read since, and
-// has only changed its answer for one that was offered.
-pub spec fn has_kept_up(earlier: Leaderboard, board: Leaderboard) -> Bool {
-  board.instance == earlier.instance
-    and (every offer in earlier.offered { board.offered.has(offer) })
+// The board still has the offers that it had, has been offered every candidate that has been read
+// since, and has only changed its best for one that was offered.
+pub spec fn is_up_to_date(previous: Leaderboard, board: Leaderboard) -> Bool {
+  board.instance == previous.instance
+    and (every offer in previous.offered { board.offered.has(offer) })
     and includes_all_read(board.offered)
-    and (board.best == earlier.best
-      or board.best is some(kept) and kept.was_offered(board.instance))
+    and (board.best == previous.best
+      or board.best is some(leader) and leader.was_offered(board.instance))
 }
 
 // No line that has been read has feasible routes that are cheaper than this, or than no answer.
@@ -96,13 +96,13 @@ pub fn SolverOutput.read(
   claim last next_line(_, _, is_last) returned false
 
   // Every candidate is offered, and nothing else is.
-  claim has_kept_up(old board, board)
+  claim is_up_to_date(old board, board)
   claim before Leaderboard.offer(_, routes, credited) {
     was_just_read(routes) and credited == origin
   }
 
   loop {
-    invariant has_kept_up(old board, board)
+    invariant is_up_to_date(old board, board)
 
     has_line = next_line(edit @lines, edit chunk, is_last) catch _ {
       @reject("it's too long to be a candidate")

@@ -121,7 +121,7 @@ test "a bad line is rejected, and the next one is still read" {
   expect tally.verified == 1 and tally.rejected == 1 and cost == 97
 }
 
-test "the first rejection is kept, with its line" {
+test "the first rejection is recorded, with its line" {
   (tally, _) = read_all(["{costs_97}\n\n", `{"routes": [[1, 2]]}`, "\nnonsense\n"])
   expect tally.rejected == 2
   expect tally.first_rejection == Rejection { line_number: 3, reason: "customer 3 isn't visited" }
