@@ -1,7 +1,7 @@
 // The final answer, as the JSON that's written out, and that a later race may read back.
 import json { Json }
-import ./fault { Fault }
 import ./fleet { Instance }
+import ./json_fault { JsonFault }
 import ./leaderboard { Origin, Winner }
 import ./rules
 import ./verifier { Misfit, Trip }
@@ -12,16 +12,28 @@ data Answer { solver: Text, found_after_ms: Int, cost: Int, trucks: List<Trip> }
 Answer is Json { is_saved = true }
 
 // Why some bytes aren't an answer for this instance.
-pub type Refusal = malformed(Fault) | impossible_time(ms: Int) | misfit(Misfit)
+pub type Refusal = malformed(json.Error) | impossible_time(ms: Int) | misfit(Misfit)
 
 Refusal is Shown {
   fn text(self) -> LogLine {
     match self {
-      :malformed(e) => "doesn't hold an answer: {e}"
+      :malformed(error) => "doesn't hold an answer: {describe(error)}"
       :impossible_time(ms) => "doesn't hold an answer: nothing is found after {ms} ms"
       :misfit(reason) => "doesn't hold an answer for this instance: {reason}"
     }
   }
+}
+
+// `decode_saved` blames an unknown field on a newer version of the program, but it's far likelier
+// that the wrong file was given. That error has no `cause` of its own, so it can only be told by
+// its wording. src/messages.tests would notice if that changed.
+fn describe(error: json.Error) -> LogLine {
+  if not error.reason.starts_with("isn't known to this version") { return "{JsonFault { error }}" }
+
+  // The logged path has a * in place of the unknown name.
+  (known, _) = error.logged_path().cut('*')
+  name = quoted_line(error.path.trim_prefix(known))
+  "{json_fault.place(known.trim_suffix("."))}has a field that no answer has: {name}"
 }
 
 // Whoever reads this output as JSON gets the winner's solver, time, cost and trips.
@@ -75,7 +87,7 @@ pub fn parse(source: [u8], instance: Instance) -> Winner {
   }
 
   Answer { solver, found_after_ms, cost, trucks } = json.decode_saved<Answer>(source) catch error {
-    fail Refusal.malformed(Fault { error })
+    fail Refusal.malformed(error)
   }
 
   elapsed = Duration.from_ms(found_after_ms)

@@ -1,6 +1,6 @@
 // The fleet instance: the trucks, the customers and the travel times between them.
 import json { Json }
-import ./fault { Fault }
+import ./json_fault { JsonFault }
 
 // Times and loads are in whatever units the planner uses. All trucks and windows share one clock.
 pub type Time = u32
@@ -34,7 +34,7 @@ Instance is Json
 
 // An unknown field is refused, since it may be a constraint that the verifier wouldn't check.
 pub fn parse(source: [u8]) -> Instance {
-  json.decode_strict<Instance>(source) catch error { fail Fault { error } }
+  json.decode_strict<Instance>(source) catch error { fail JsonFault { error } }
 }
 
 pub fn Instance.has_customer(self, number: Int) -> Bool { 1 <= number <= @customers.size }

@@ -1,8 +1,8 @@
 // Turns what one solver prints into candidates, a line for each, and counts how they fare.
 import json { Json }
 import streams
-import ./fault { Fault }
 import ./fleet { Instance }
+import ./json_fault { JsonFault }
 import ./leaderboard { Leaderboard, Offer, Origin, Winner }
 import ./verifier { Route }
 
@@ -112,7 +112,7 @@ pub fn SolverOutput.read(
     if not has_line { return }
     if @lines.line().trim().is_empty() { continue }
     candidate = parse_candidate(@lines.line()) catch error {
-      @reject("{Fault { error }}")
+      @reject("{JsonFault { error }}")
       continue
     }
 

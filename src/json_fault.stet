@@ -3,25 +3,21 @@
 import json
 
 // Why an instance, a candidate or an earlier answer couldn't be read.
-pub data Fault { error: json.Error }
+pub data JsonFault { error: json.Error }
 
-Fault is Shown {
+JsonFault is Shown {
   fn text(self) -> LogLine {
-    // Unlike `path`, this has a * for a name that only the input has, which may look like a place.
-    path = @error.logged_path()
-    if @error.reason.starts_with("isn't known to this version") {
-      (known, _) = path.cut('*')
-      name = @error.path.trim_prefix(known)
-      return "{place(known.trim_suffix("."))}has a field that no answer has: {quoted_line(name)}"
-    }
-
+    // This drops any advice about a null. That error has the same `cause` as a number out of range,
+    // so it can only be told by its wording. src/messages.tests would notice if that changed.
     reason: LogLine = if @error.reason.starts_with("is null") { "is null" } else { @error.reason }
-    "{place(path)}{reason}"
+
+    // Unlike `path`, this has a * for a name that only the input has, which may look like a place.
+    "{place(@error.logged_path())}{reason}"
   }
 }
 
 // Begins a message about this path, as in `truck 1, stop 2: "arrival": `.
-fn place(path: Str) -> LogLine {
+pub fn place(path: Str) -> LogLine {
   if item_of("customers", path) is some((customer, rest)) {
     return "customer {customer}: {field(rest)}"
   }
