@@ -39,9 +39,14 @@ pub spec fn has_exited(index: Int) -> Bool {
 
 // These are the same solvers, and any that has ended since has been reported to have exited.
 pub spec fn only_ended_by_exits(previous: Processes, current: Processes) -> Bool {
-  current.states.size == previous.states.size and every index, state in current.states {
-    state is not :ended(_) or previous.states[index] is :ended(_) or has_exited(index)
+  current.states.size == previous.states.size and every index in 0..current.states.size {
+    current.ending(index) is none or previous.ending(index) is not none or has_exited(index)
   }
+}
+
+// There are this many solvers, and none has ended.
+pub spec fn Processes.are_running(self, count: Int) -> Bool {
+  @states.size == count and every index in 0..count { @ending(index) is none }
 }
 
 pub fn Processes.new() -> Processes {
@@ -96,6 +101,9 @@ pub fn Processes.terminate(edit self) { sigterm.send(@mark_running(:sent_sigterm
 
 // Sends SIGKILL to all that's still running. Their last output and their exits are still to come.
 pub fn Processes.kill(edit self) {
+  claim only_ended_by_exits(old self, self)
+  claim every index in 0..@states.size { Children<Int>.stop(key: index) called }
+
   for child in @mark_running(:sent_sigkill) { _ = Exec.signal(child, :kill, group: true) }
 
   // This gives up on a pipe that something else holds open. `stop_all` would drop what's in it.
@@ -104,6 +112,9 @@ pub fn Processes.kill(edit self) {
 
 // Returns the solvers that have any process left, and puts them in this state.
 fn Processes.mark_running(edit self, state: State) -> List<exec.ChildId> {
+  proved require state is not :ended(_)
+  claim only_ended_by_exits(old self, self)
+
   var running = List<exec.ChildId>()
   for index in 0..@states.size {
     if @children.child(index) is some(child) and not Exec.has_ended(child) {

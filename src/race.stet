@@ -143,7 +143,10 @@ fn Race.begin(take instance: Instance, source: [u8], programs: [cli.Setting]) ->
       processes: Processes.new(),
     }
 
-    for program in programs {
+    for started, program in programs {
+      invariant race.processes.are_running(started) and race.solvers.size == started
+      invariant every index, solver in race.solvers { solver.name == programs[index].text() }
+
       output = SolverOutput.new(race.board.instance)
       race.solvers.push(Solver { name: program.text(), output })
       race.processes.start(program, input)
@@ -155,6 +158,9 @@ fn Race.begin(take instance: Instance, source: [u8], programs: [cli.Setting]) ->
 
 // Stops the solvers that are still running, and reads all that they print until they've exited.
 fn Race.finish(edit self, edit turns: Turns) {
+  claim has_same_solvers(old self, self) and every index in 0..@solvers.size { @is_over(index) }
+  claim solver_output.is_up_to_date(old @board, @board)
+
   @processes.terminate()
   tasks.limit_waits(processes.grace, () => @follow(edit turns, may_leave_early: true))
   @processes.kill()
