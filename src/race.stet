@@ -24,7 +24,7 @@ pub data SolverReport { name: Text, tally: Tally, ending: Ending }
 
 pub data Outcome { winner: Winner?, solvers: List<SolverReport> }
 
-type Solver { name: Text, backlog: Backlog = Backlog.new(), output: SolverOutput }
+type Solver { name: Text, backlog: Backlog, output: SolverOutput }
 
 type Race {
   started: MonotonicTime,
@@ -53,6 +53,8 @@ spec fn is_all_in_backlogs() -> Bool {
 spec fn is_all_read() -> Bool {
   after Backlog.next_piece returned some(_) { SolverOutput.read called }
 }
+
+spec fn is_nothing_dropped() -> Bool { is_all_in_backlogs() and is_all_read() }
 
 // These are the same solvers, and any that has ended since has been reported to have exited.
 spec fn has_same_solvers(previous: Race, current: Race) -> Bool {
@@ -107,6 +109,30 @@ pub fn run(
   claim before exec.start(_, options) { options.group == :tree(forever) }
   claim before Children<Int>.add(_, _, _, _, stop) { stop.after_kill == forever }
 
+  // No output is thrown away. These claims are here, and not on the functions that move it, so that
+  // they cover all of the race's code.
+  claim fails or is_nothing_dropped()
+  claim fails or Backlog.new.calls.size == programs.size  // None is swapped for an empty one.
+
+  // All that a solver prints goes into its backlog as it came, and its exit ends its last line.
+  claim before Children<Int>.next { is_all_in_backlogs() }
+  claim never uses Backlog.add except [Race.add_to_backlog]
+  claim before Race.add_to_backlog(_, index, chunk, is_last) {
+    last Children<Int>.next returned some(event) and match event {
+      :output(from, printed) => from == index and chunk == printed and not is_last
+      :exited(from, _) => from == index and chunk.is_empty() and is_last
+      :error(_, _) | :writable(_) => false
+    }
+  }
+
+  // All that comes out of a backlog is read as it came.
+  claim before Backlog.next_piece { is_all_read() }
+  claim before SolverOutput.read(_, bytes, is_last, _, _) {
+    last Backlog.next_piece returned some(piece)
+      and bytes == piece.bytes
+      and is_last == piece.is_last
+  }
+
   // The winner is the cheapest of the feasible candidates that were read.
   claim fails or solver_output.none_read_is_better(result.winner, instance)
   claim if succeeds and result.winner is some(winner) {
@@ -148,7 +174,7 @@ fn Race.begin(take instance: Instance, source: [u8], programs: [cli.Setting]) ->
       invariant every index, solver in race.solvers { solver.name == programs[index].text() }
 
       output = SolverOutput.new(race.board.instance)
-      race.solvers.push(Solver { name: program.text(), output })
+      race.solvers.push(Solver { name: program.text(), backlog: Backlog.new(), output })
       race.processes.start(program, input)
     }
 
@@ -160,6 +186,7 @@ fn Race.begin(take instance: Instance, source: [u8], programs: [cli.Setting]) ->
 fn Race.finish(edit self, edit turns: Turns) {
   claim has_same_solvers(old self, self) and every index in 0..@solvers.size { @is_over(index) }
   claim solver_output.is_up_to_date(old @board, @board)
+  claim is_nothing_dropped()
 
   @processes.terminate()
   tasks.limit_waits(processes.grace, () => @follow(edit turns, may_leave_early: true))
@@ -174,6 +201,7 @@ fn Race.follow(edit self, edit turns: Turns, may_leave_early: Bool) {
   claim has_same_solvers(old self, self)
   claim may_leave_early or every index in 0..@solvers.size { @is_over(index) }
   claim solver_output.is_up_to_date(old @board, @board)
+  claim is_nothing_dropped()
 
   // A backlog is only read in its own solver's turn.
   claim before Race.check(_, index, _) { last Turns.next returned some(index) }
@@ -185,6 +213,7 @@ fn Race.follow(edit self, edit turns: Turns, may_leave_early: Bool) {
   while any index in 0..@solvers.size { not @is_over(index) } {
     invariant solver_output.is_up_to_date(old @board, @board)
     invariant has_same_solvers(old self, self)
+    invariant is_nothing_dropped()
 
     if not tasks.yield_now() and may_leave_early { return }
     turns.give_one(edit self)
@@ -194,17 +223,7 @@ fn Race.follow(edit self, edit turns: Turns, may_leave_early: Bool) {
 Race is Solvers {
   fn collect(edit self, patience: Duration) -> List<Int> {
     claim has_same_solvers(old self, self) and identical(@board, old @board)
-
-    // All that a solver prints goes into its backlog as it came, and its exit ends its last line.
     claim is_all_in_backlogs()
-    claim before Children<Int>.next { is_all_in_backlogs() }
-    claim before Race.add_to_backlog(_, index, chunk, is_last) {
-      last Children<Int>.next returned some(event) and match event {
-        :output(from, printed) => from == index and chunk == printed and not is_last
-        :exited(from, _) => from == index and chunk.is_empty() and is_last
-        :error(_, _) | :writable(_) => false
-      }
-    }
 
     // A pipe can't be paused once its solver has exited, and a stray process may still flood it.
     if @solvers.any(solver => solver.backlog.size() > max_backlog_bytes) { return [] }
@@ -233,16 +252,7 @@ Race is Solvers {
     claim only_changed(index, old @solvers, @solvers)
     claim has_same_solvers(old self, self)
     claim solver_output.is_up_to_date(old @board, @board)
-
-    // All that comes out of a backlog is read as it came.
     claim is_all_read()
-    claim before Backlog.next_piece { is_all_read() }
-    claim before SolverOutput.read(_, bytes, is_last, _, _) {
-      last Backlog.next_piece returned some(piece)
-        and bytes == piece.bytes
-        and is_last == piece.is_last
-    }
-
     claim before Leaderboard.offer(_, routes, origin) {
       solver_output.was_just_read(routes)
         and (old @solvers).get(index) is some(solver)
