@@ -2,10 +2,9 @@
 """Races a solver that has a lot to print beside others that flood their output."""
 import json
 import os
-import time
 from pathlib import Path
 
-from races import finish, solver, start, write_instance
+from races import finish, solver, start, wait_until, write_instance
 
 CUSTOMERS = 3000
 
@@ -17,6 +16,14 @@ def write_day():
     with open("steps", "w") as steps:
         for k in reversed(range(CUSTOMERS)):
             print(json.dumps({"routes": [customers[:k], customers[k:]]}), file=steps)
+
+
+def floods_do_not_keep_the_instance_from_another_solver():
+    write_instance(2000)
+    babblers = [solver("babbler", "exec yes")] * 10
+    race = start([solver("reader", "cmp - instance.json && cat best"), *babblers], 3)
+    answer, summary = finish(race, process_count=11, seconds_left=3)
+    assert (answer["solver"], answer["cost"]) == ("./reader", 4000), summary
 
 
 def nonsense_does_not_cost_another_solver_its_best_routes():
@@ -31,8 +38,7 @@ def seconds_to_best(printer, floods, delay_seconds=0):
     Path("done").unlink(missing_ok=True)
     honest = solver("honest", f"sleep {delay_seconds}; {printer}; touch done")
     race = start([*floods, honest], deadline_seconds=60)
-    while not os.path.exists("done") and race.poll() is None:
-        time.sleep(0.05)
+    wait_until(lambda: os.path.exists("done") or race.poll() is not None, seconds_left=60)
     race.terminate()
     answer, summary = finish(race, process_count=len(floods) + 1, seconds_left=0)
     assert answer["cost"] == 6000 and "./honest: 3000 verified, 0 rejected" in summary, summary
@@ -83,7 +89,7 @@ def a_flood_that_outlives_its_solver_does_not_hold_up_the_deadline():
     assert answer["cost"] == 6000, summary
 
 
-os.mkdir("temp")
+floods_do_not_keep_the_instance_from_another_solver()
 write_day()
 nonsense_does_not_cost_another_solver_its_best_routes()
 a_flood_takes_no_more_than_its_even_share()

@@ -1,7 +1,6 @@
 #!/usr/bin/env python3
 """Races real processes that misbehave, and then a large instance, in the built program."""
 import json
-import os
 from pathlib import Path
 
 from races import finish, solver, start, write_instance
@@ -44,22 +43,6 @@ def a_solver_that_has_not_read_the_instance_gets_its_grace():
     ], summary
 
 
-def a_solver_behind_a_wrapper_gets_sigterm_and_its_grace():
-    """`timeout` and `setsid` take it out of the wrapper's process group."""
-    write_instance(3)
-    solver("inner", "trap 'trap \"\" TERM; sleep 0.2; cat best; exit' TERM; sleep 60 & wait")
-    wrappers = [
-        solver("plain", "timeout 60 ./inner"),
-        solver("replaced", "exec timeout 60 ./inner"),
-        solver("trapping", "trap : TERM; timeout 60 ./inner"),
-        solver("detached", "setsid ./inner"),
-        solver("filtered", "timeout 60 ./inner | (trap '' TERM; cat)"),
-    ]
-    _, summary = finish(start(wrappers, deadline_seconds=2), process_count=10, seconds_left=2)
-    for wrapper in wrappers:
-        assert f"{wrapper}: 1 verified, 0 rejected, stopped" in summary, summary
-
-
 def a_large_instance_reaches_every_solver_that_reads_it():
     write_instance(2000)
     race = start([
@@ -86,18 +69,10 @@ def a_long_route_leaves_late_to_cut_a_wait_at_its_last_stop():
     answer, summary = finish(race, process_count=1, seconds_left=8)
     [truck] = answer["trucks"]
     assert (answer["cost"], truck["leaves"], truck["returns"]) == (4000, 22_010, 52_010), summary
-    arrivals = [22_011 + 11 * earlier for earlier in range(1999)] + [50_000]
+    arrivals = [22_011 + 11 * stop for stop in range(1999)] + [50_000]
     assert truck["stops"] == [
         {"customer": n, "arrival": time, "leaves": time + 10} for n, time in enumerate(arrivals, 1)
     ]
-
-
-def floods_do_not_keep_the_instance_from_another_solver():
-    write_instance(2000)
-    babblers = [solver("babbler", "exec yes")] * 10
-    race = start([solver("reader", "cmp - instance.json && cat best"), *babblers], 3)
-    answer, summary = finish(race, process_count=11, seconds_left=3)
-    assert (answer["solver"], answer["cost"]) == ("./reader", 4000), summary
 
 
 def a_large_answer_is_beaten_and_then_kept():
@@ -107,7 +82,7 @@ def a_large_answer_is_beaten_and_then_kept():
     def race_against(earlier, name, script):
         text = json.dumps(earlier, indent=2, sort_keys=True)
         Path("earlier.json").write_text(text)
-        race = start([solver(name, script), "--keep", "earlier.json"], deadline_seconds=8)
+        race = start([solver(name, script)], deadline_seconds=8, keep="earlier.json")
         answer, summary = finish(race, process_count=1, seconds_left=8)
         assert race.returncode == 0 and Path("earlier.json").read_text() == text, summary
         return answer, summary.splitlines()[-1]
@@ -118,11 +93,8 @@ def a_large_answer_is_beaten_and_then_kept():
     assert race_against(second, "third", "cat worse best") == (second, "earlier.json: kept")
 
 
-os.mkdir("temp")
 misbehaving_solvers_are_all_stopped()
 a_solver_that_has_not_read_the_instance_gets_its_grace()
-a_solver_behind_a_wrapper_gets_sigterm_and_its_grace()
 a_large_instance_reaches_every_solver_that_reads_it()
 a_long_route_leaves_late_to_cut_a_wait_at_its_last_stop()
-floods_do_not_keep_the_instance_from_another_solver()
 a_large_answer_is_beaten_and_then_kept()

@@ -1,9 +1,12 @@
 """Helpers for the scripts that race real processes in the built program."""
 import json
 import os
+import shutil
 import subprocess
 import time
 from pathlib import Path
+
+PROJECT = Path(__file__).resolve().parent.parent
 
 # A race takes its deadline and a second of grace. The rest of this allows for a busy machine.
 SLACK_SECONDS = 10
@@ -16,9 +19,13 @@ def solver(name, script):
     return f"./{name}"
 
 
-def start(solvers, deadline_seconds, **popen_options):
+def start(solvers, deadline_seconds, keep=None, **popen_options):
+    """Starts a race on instance.json. Its temporary files go in the folder temp."""
     Path("pids").write_text("")
+    os.makedirs("temp", exist_ok=True)
     command = [os.environ["PROGRAM"], "instance.json", *solvers, f"--deadline={deadline_seconds}s"]
+    if keep:
+        command += ["--keep", keep]
     options = {"stdout": subprocess.PIPE, "stderr": subprocess.PIPE, **popen_options}
     return subprocess.Popen(command, text=True, **options,
                             env={**os.environ, "TMPDIR": os.path.abspath("temp")})
@@ -39,11 +46,18 @@ def finish(race, process_count, seconds_left):
     return json.loads(answer), summary
 
 
-def wait_until(condition):
-    give_up_at = time.monotonic() + SLACK_SECONDS
+def wait_until(condition, seconds_left=0):
+    give_up_at = time.monotonic() + seconds_left + SLACK_SECONDS
     while not condition():
         assert time.monotonic() < give_up_at
         time.sleep(0.05)
+
+
+def write_town():
+    """Writes the README's town. The candidate in the file best costs 92, and that in worse 97."""
+    shutil.copy(PROJECT / "examples/town.json", "instance.json")
+    Path("best").write_text('{"routes": [[2, 3], [1]]}\n')
+    Path("worse").write_text('{"routes": [[1, 2], [3]]}\n')
 
 
 def write_instance(size):

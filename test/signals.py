@@ -5,7 +5,6 @@ import itertools
 import json
 import os
 import resource
-import shutil
 import signal
 import socket
 import threading
@@ -13,7 +12,7 @@ import time
 from concurrent.futures import ThreadPoolExecutor
 from pathlib import Path
 
-from races import SLACK_SECONDS, finish, solver, start, wait_until, write_instance
+from races import SLACK_SECONDS, finish, solver, start, wait_until, write_instance, write_town
 
 STOP_SIGNALS = [signal.SIGINT, signal.SIGTERM, signal.SIGHUP]
 
@@ -24,16 +23,14 @@ STARTING = threading.Lock()
 def ctrl_c_is_noticed_during_a_flood():
     write_instance(3)
     race = start([solver("flooder", 'cat best; touch ready; exec yes "$(cat worse)"')], 60)
-    while not os.path.exists("ready") and race.poll() is None:
-        time.sleep(0.05)
+    wait_until(lambda: os.path.exists("ready"))
     race.send_signal(signal.SIGINT)
     answer, _ = finish(race, process_count=1, seconds_left=0)
     assert race.returncode == -signal.SIGINT and answer["cost"] == 6, (race.returncode, answer)
 
 
 def a_second_ctrl_c_does_not_lose_the_answer():
-    shutil.copy(Path(__file__).parent.parent / "examples/town.json", "instance.json")
-    Path("best").write_text('{"routes":[[2,3],[1]]}\n')
+    write_town()
     Path("ready").unlink(missing_ok=True)
     race = start([solver("stubborn", "trap '' TERM; cat best; touch ready; exec sleep 60")], 3600)
     wait_until(lambda: os.path.exists("ready"))
@@ -163,7 +160,6 @@ def a_stop_that_is_stuck_can_be_ended(way_out, stalled):
 for heeded in [*STOP_SIGNALS, signal.SIGQUIT]:
     signal.signal(heeded, signal.SIG_DFL)
 resource.setrlimit(resource.RLIMIT_CORE, (0, 0))  # SIGQUIT would dump core.
-os.mkdir("temp")
 ctrl_c_is_noticed_during_a_flood()
 a_second_ctrl_c_does_not_lose_the_answer()
 ctrl_c_does_not_cut_off_the_answer()

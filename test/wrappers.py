@@ -8,13 +8,7 @@ import subprocess
 import time
 from pathlib import Path
 
-from races import finish, solver, start
-
-
-def write_town():
-    shutil.copy(Path(__file__).parent.parent / "examples/town.json", "instance.json")
-    Path("best").write_text('{"routes": [[2, 3], [1]]}\n')
-    Path("worse").write_text('{"routes": [[1, 2], [3]]}\n')
+from races import PROJECT, finish, solver, start, write_town
 
 
 def a_wrapper_may_return_before_its_solvers():
@@ -75,6 +69,21 @@ def a_solver_is_all_of_its_processes():
         ], (work, summary)
 
 
+def a_solver_behind_a_wrapper_gets_sigterm_and_its_grace():
+    """`timeout` and `setsid` take it out of the wrapper's process group."""
+    solver("inner", "trap 'trap \"\" TERM; sleep 0.2; cat best; exit' TERM; sleep 60 & wait")
+    wrappers = [
+        solver("plain", "timeout 60 ./inner"),
+        solver("replaced", "exec timeout 60 ./inner"),
+        solver("trapping", "trap : TERM; timeout 60 ./inner"),
+        solver("detached", "setsid ./inner"),
+        solver("filtered", "timeout 60 ./inner | (trap '' TERM; cat)"),
+    ]
+    _, summary = finish(start(wrappers, deadline_seconds=2), process_count=10, seconds_left=2)
+    for wrapper in wrappers:
+        assert f"{wrapper}: 1 verified, 0 rejected, stopped" in summary, summary
+
+
 def a_solver_is_told_to_stop_before_it_sees_a_worker_die():
     Path("boss").write_text("""#!/bin/bash
         trap 'echo "$best"; exit' TERM
@@ -91,7 +100,7 @@ def a_solver_is_told_to_stop_before_it_sees_a_worker_die():
 
 
 def sigterm_reaches_a_process_before_any_that_it_started(is_interrupted):
-    shutil.copy(Path(__file__).parent / "boss.py", "boss.py")
+    shutil.copy(PROJECT / "test/boss.py", "boss.py")
     wrappers = [
         solver(f"wrapper{number}", launch.format("python3 boss.py"))
         for number, launch in enumerate(["exec {}", "{}; true", "{} &", "setsid -f {}"])
@@ -132,10 +141,10 @@ def a_process_that_no_solver_started_gets_no_signal():
     assert run.returncode == 0 and state == "S", (run, state)
 
 
-os.mkdir("temp")
 write_town()
 a_wrapper_may_return_before_its_solvers()
 a_solver_is_all_of_its_processes()
+a_solver_behind_a_wrapper_gets_sigterm_and_its_grace()
 a_solver_is_told_to_stop_before_it_sees_a_worker_die()
 sigterm_reaches_a_process_before_any_that_it_started(is_interrupted=False)
 sigterm_reaches_a_process_before_any_that_it_started(is_interrupted=True)
