@@ -7,38 +7,60 @@ import shutil
 import subprocess
 from pathlib import Path
 
-project = Path(__file__).resolve().parent.parent
-readme = (project / "README.md").read_text()
-blocks = re.findall(r"(?:^    .*\n)+", readme, re.MULTILINE)
-first_block, town_answer, workday_command, workday_answer, two_races = blocks[:5]
-build, town_command = (line.strip() for line in first_block.splitlines())
+from races import PROJECT
 
-# The program is already built, so it's put where the README's build would have left it.
-assert build.startswith("stet build -o "), build
-program = Path(build.split()[-1])
-program.parent.mkdir(exist_ok=True)
-program.symlink_to(os.environ["PROGRAM"])
-shutil.copytree(project / "examples", "examples")
+README = (PROJECT / "README.md").read_text()
+BLOCKS = re.findall(r"(?:^    .*\n)+", README, re.MULTILINE)
 
 
-def run_example(command, answer_block):
-    run = subprocess.run(command, shell=True, capture_output=True, text=True, timeout=60)
-    assert run.returncode == 0, run
-
-    # Only the time differs from run to run.
-    shown = "".join(line.strip() for line in answer_block.splitlines())
-    found_after_ms = json.loads(run.stdout)["found_after_ms"]
-    expected = re.sub(r'(?<="found_after_ms":)\d+', str(found_after_ms), shown)
-    assert run.stdout == expected + "\n", run
-    return run
+def block_with(text):
+    """Returns the lines of the one indented block that has this text."""
+    found = [block for block in BLOCKS if text in block]
+    assert len(found) == 1, (text, found)
+    return [line.strip() for line in found[0].splitlines()]
 
 
-run_example(workday_command, workday_answer)
-run = run_example(town_command, town_answer)
-greedy, guess = run.stderr.splitlines()[:2]
-assert greedy == "examples/greedy.py: 1 verified, 0 rejected, finished", run.stderr
-assert re.fullmatch(r"examples/guess.py: \d+ verified, \d+ rejected, stopped", guess), run.stderr
+def run(commands):
+    result = subprocess.run(["sh", "-ec", "\n".join(commands)], capture_output=True, text=True,
+                            timeout=60)
+    assert result.returncode == 0, result
+    return result
 
-run = subprocess.run(two_races, shell=True, capture_output=True, text=True, timeout=60)
-assert run.returncode == 0 and run.stderr.endswith("\nfirst.json: kept\n"), run
-assert Path("second.json").read_text() == Path("first.json").read_text()
+
+def expect_answer(result, shown_lines):
+    """Only the time differs from run to run."""
+    found_after_ms = json.loads(result.stdout)["found_after_ms"]
+    expected = re.sub(r'(?<="found_after_ms":)\d+', str(found_after_ms), "".join(shown_lines))
+    assert result.stdout == expected + "\n", result
+
+
+def the_first_race_runs_as_shown():
+    build, race = block_with("stet build -o ")
+
+    # The program is already built, so it's put where that build would have left it.
+    program = Path(build.split()[-1])
+    program.parent.mkdir(exist_ok=True)
+    program.symlink_to(os.environ["PROGRAM"])
+    shutil.copytree(PROJECT / "examples", "examples")
+
+    result = run([race])
+    expect_answer(result, block_with('{"solver":"examples/guess.py"'))
+    greedy, guess = result.stderr.splitlines()[:2]
+    assert greedy == "examples/greedy.py: 1 verified, 0 rejected, finished", result
+    assert re.fullmatch(r"examples/guess.py: \d+ verified, \d+ rejected, stopped", guess), result
+
+
+def the_working_day_runs_as_shown():
+    result = run(block_with("examples/workday.json"))
+    expect_answer(result, block_with('{"solver":"examples/greedy.py"'))
+
+
+def racing_again_runs_as_shown():
+    result = run(block_with("--keep first.json"))
+    assert result.stderr.endswith("\nfirst.json: kept\n"), result
+    assert Path("second.json").read_text() == Path("first.json").read_text()
+
+
+the_first_race_runs_as_shown()
+the_working_day_runs_as_shown()
+racing_again_runs_as_shown()
