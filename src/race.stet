@@ -305,7 +305,7 @@ fn Race.pause_if_behind(edit self, index: Int) {
 }
 
 fn Race.report(self, index: Int) -> SolverReport {
-  proved require @processes.ending(index) is not none
+  proved require @is_over(index)  // So nothing is left in its backlog, either.
 
   ending = @processes.ending(index) else panic("every solver is proved to have exited")
   SolverReport { name: @solvers[index].name, tally: @solvers[index].output.tally, ending }
