@@ -45,7 +45,7 @@ pub spec fn only_ended_by_exits(previous: Processes, current: Processes) -> Bool
 }
 
 // There are this many solvers, and none has ended.
-pub spec fn Processes.are_running(self, count: Int) -> Bool {
+pub spec fn Processes.are_all_running(self, count: Int) -> Bool {
   @states.size == count and every index in 0..count { @ending(index) is none }
 }
 

@@ -1,4 +1,5 @@
-// Runs the solvers side by side, from one loop that owns them and the leaderboard.
+// Runs a race, and passes what the solvers print to the leaderboard. processes.stet starts and
+// stops them, and turns.stet decides whose output is checked when.
 import children { Children }
 import cli
 import exec
@@ -169,8 +170,8 @@ fn Race.begin(take instance: Instance, source: [u8], programs: [cli.Setting]) ->
       processes: Processes.new(),
     }
 
-    for started, program in programs {
-      invariant race.processes.are_running(started) and race.solvers.size == started
+    for done, program in programs {
+      invariant race.processes.are_all_running(done) and race.solvers.size == done
       invariant every index, solver in race.solvers { solver.name == programs[index].text() }
 
       output = SolverOutput.new(race.board.instance)
